@@ -3,12 +3,17 @@
 pub const ticks_per_unit = 1000  // A time is held in thousandths, which are called ticks.
 const max_time = 20_000 * ticks_per_unit
 const max_tested = 1_000_000
+pub const max_records = 10_000
 
 pub type Time = Int where 0 <= it <= max_time
 pub type Tested = Int where 1 <= it <= max_tested
 
 // One data line.
 pub data Record { time: Time, tested: Tested, germinated: Int } where 0 <= germinated <= tested
+
+// All the data lines of one time, added up.
+pub data Group { time: Time, tested: Int, germinated: Int }
+  where 1 <= tested <= max_records * max_tested and 0 <= germinated <= tested
 
 pub type Invalid = range | count
 
@@ -26,4 +31,73 @@ pub fn check(time: Int, tested: Int, germinated: Int) -> Record {
   valid_tested = Tested.of(tested) else fail Invalid.range
   if germinated < 0 or germinated > tested { fail Invalid.count }
   Record { time: valid_time, tested: valid_tested, germinated }
+}
+
+spec fn tested_in_records(records: [Record], time: Int) -> Int {
+  records.sum(record => if record.time == time { record.tested } else { 0 })
+}
+
+spec fn germinated_in_records(records: [Record], time: Int) -> Int {
+  records.sum(record => if record.time == time { record.germinated } else { 0 })
+}
+
+spec fn tested_in_groups(groups: [Group], time: Int) -> Int {
+  groups.sum(group => if group.time == time { group.tested } else { 0 })
+}
+
+spec fn germinated_in_groups(groups: [Group], time: Int) -> Int {
+  groups.sum(group => if group.time == time { group.germinated } else { 0 })
+}
+
+// Adds up the records of each time, and sorts the totals by time (R1).
+pub fn merge(records: [Record]) -> List<Group> {
+  require records.size <= max_records
+
+  // P2.
+  claim every time: Int {
+    tested_in_groups(result, time) == tested_in_records(records, time)
+  }
+
+  claim every time: Int {
+    germinated_in_groups(result, time) == germinated_in_records(records, time)
+  }
+
+  claim every i in 1..result.size { result[i - 1].time < result[i].time }
+  claim every time: Int {
+    result.any(group => group.time == time) == records.any(record => record.time == time)
+  }
+
+  claim never panics
+
+  sorted = records.sorted_by(record => record.time)
+  var groups = List<Group>()
+  for done, record in sorted {
+    invariant every time: Int {
+      tested_in_groups(groups, time) == tested_in_records(sorted[..done], time)
+    }
+
+    invariant every time: Int {
+      germinated_in_groups(groups, time) == germinated_in_records(sorted[..done], time)
+    }
+
+    invariant every i in 1..groups.size { groups[i - 1].time < groups[i].time }
+    invariant every time: Int {
+      groups.any(group => group.time == time) == sorted[..done].any(each => each.time == time)
+    }
+
+    invariant if groups.last() is some(last) {
+      done > 0 and last.time == sorted[done - 1].time and last.tested <= done * max_tested
+    }
+
+    var tested: Int = record.tested, germinated = record.germinated
+    if groups.last() is some(last) and last.time == record.time {
+      tested += last.tested
+      germinated += last.germinated
+      _ = groups.pop()
+    }
+
+    groups.push(Group { time: record.time, tested, germinated })
+  }
+
+  groups
 }

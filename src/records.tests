@@ -8,3 +8,14 @@ test "a record is refused past each limit, and its range is tested first" {
   expect check(0, each(0, 1_000_001), 1) fails :range
   expect check(0, 10, each(-1, 11)) fails :count
 }
+
+test "records of one time are added up, and the times are sorted" {
+  expect merge([]).is_empty()
+  expect merge([check(20, 5, 1), check(0, 7, 7), check(20, 10, 3)])
+    == [Group { time: 0, tested: 7, germinated: 7 }, Group { time: 20, tested: 15, germinated: 4 }]
+}
+
+test "the most seeds that the limits allow fit in one group" {
+  expect merge(List.filled(10_000, check(5, 1_000_000, 999_999)))
+    == [Group { time: 5, tested: 10_000_000_000, germinated: 9_999_990_000 }]
+}
