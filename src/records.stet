@@ -101,3 +101,38 @@ pub fn merge(records: [Record]) -> List<Group> {
 
   groups
 }
+
+pub fn Group.failed(self) -> Int { @tested - @germinated }
+
+// Whether the likelihood has a maximum at a finite intercept and slope (R4).
+pub fn has_finite_fit(groups: [Group]) -> Bool {
+  // P1.
+  claim result == (germinated_precedes_failed(groups) and failed_precedes_germinated(groups))
+  claim never panics
+
+  germinated_times = groups.filter(group => group.germinated > 0).map(group => group.time)
+  failed_times = groups.filter(group => group.failed() > 0).map(group => group.time)
+  starts_before_end(germinated_times, failed_times)
+    and starts_before_end(failed_times, germinated_times)
+}
+
+// Whether both have a time, and the least of `early` is below the greatest of `late`.
+fn starts_before_end(early: [Time], late: [Time]) -> Bool {
+  early.min() is some(least) and late.max() is some(greatest) and least < greatest
+}
+
+spec fn germinated_precedes_failed(groups: [Group]) -> Bool {
+  any early in groups {
+    any late in groups {
+      early.germinated > 0 and late.germinated < late.tested and early.time < late.time
+    }
+  }
+}
+
+spec fn failed_precedes_germinated(groups: [Group]) -> Bool {
+  any early in groups {
+    any late in groups {
+      early.germinated < early.tested and late.germinated > 0 and early.time < late.time
+    }
+  }
+}

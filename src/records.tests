@@ -19,3 +19,24 @@ test "the most seeds that the limits allow fit in one group" {
   expect merge(List.filled(10_000, check(5, 1_000_000, 999_999)))
     == [Group { time: 5, tested: 10_000_000_000, germinated: 9_999_990_000 }]
 }
+
+// Ten seeds at each of the times 0, 1, 2 and so on.
+fn of_ten(germinated: [Int]) -> List<Group> {
+  List.filled_by(germinated.size, time => Group { time, tested: 10, germinated: germinated[time] })
+}
+
+test "there's a finite fit when germinated and failed seeds overlap both ways" {
+  expect has_finite_fit(of_ten([9, 1]))
+  expect has_finite_fit(of_ten([10, 0, 10]))
+  expect has_finite_fit(of_ten([10, 9, 1, 0]))
+}
+
+test "there's no finite fit when one time divides germinated from failed seeds" {
+  expect not has_finite_fit(of_ten([10, 5, 0]))
+  expect not has_finite_fit(of_ten([0, 5, 10]))
+  expect not has_finite_fit(of_ten([10, 0]))
+  expect not has_finite_fit(of_ten([10, 10]))
+  expect not has_finite_fit(of_ten([0, 0]))
+  expect not has_finite_fit(of_ten([5]))
+  expect not has_finite_fit([])
+}
