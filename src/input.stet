@@ -1,0 +1,79 @@
+// Turns the bytes of the input into records.
+import ./records { Record, max_records, ticks_per_unit }
+
+const blank = ascii_set(" \t")
+
+// The cases are named as the spec's error words.
+pub type Problem = toomany | malformed | range | count
+pub data BadLine { problem: Problem, number: Int }
+
+pub type Records = List<Record> where it.size <= max_records
+
+// Takes the input in pieces of any size, and keeps no more of it than the current line.
+pub type Parser { records: Records = [], partial_line: List<u8> = [], lines_read: Int = 0 }
+
+pub fn Parser.new() -> Parser { Parser {} }
+
+pub fn Parser.feed(edit self, chunk: [u8]) {
+  var rest = chunk
+  while rest.find('\n') is some(end) {
+    @partial_line.extend(rest[..end])
+    if @partial_line.ends_with("\r") { _ = @partial_line.pop() }
+    @end_line()
+    rest = rest[end + 1..]
+  }
+
+  @partial_line.extend(rest)
+}
+
+// Reads the last line, if it had no line end, and returns all the records.
+pub fn Parser.finish(take self) -> Records {
+  @end_line()
+  @records
+}
+
+fn Parser.end_line(edit self) {
+  @lines_read += 1
+  number = @lines_read
+  line = @partial_line.trim_chars(blank)
+  if not line.is_empty() and not line.starts_with("#") {
+    if @records.size == max_records { fail BadLine { problem: :toomany, number } }
+    record = parse_record(line) catch problem { fail BadLine { problem, number } }
+    @records.push(record)
+  }
+
+  @partial_line.clear()
+}
+
+// A number that's too large to hold is read as a smaller one that's still far past every limit, so
+// it's refused by `check`, and only after all three fields have passed their grammar.
+fn parse_record(line: [u8]) -> Record {
+  (first, some(rest)) = line.cut(',') else fail Problem.malformed
+  (second, some(third)) = rest.cut(',') else fail Problem.malformed
+  time = parse_ticks(first.trim_chars(blank)) else fail Problem.malformed
+  tested = second.trim_chars(blank).parse_size_clamped() else fail Problem.malformed
+  germinated = third.trim_chars(blank).parse_size_clamped() else fail Problem.malformed
+  records.check(time, tested, germinated) catch invalid {
+    match invalid {
+      :range => fail Problem.range
+      :count => fail Problem.count
+    }
+  }
+}
+
+fn parse_ticks(field: [u8]) -> Int? {
+  (whole, decimals) = field.cut('.')
+  units: Int = try whole.parse_size_clamped()
+  fraction = if decimals is some(digits) { try parse_thousandths(digits) } else { 0 }
+  units.saturating_mul(ticks_per_unit).saturating_add(fraction)
+}
+
+fn parse_thousandths(digits: [u8]) -> Int? {
+  value = try digits.parse_digits_max(10, 999)
+  match digits.size {
+    1 => value * 100
+    2 => value * 10
+    3 => value
+    else => none
+  }
+}

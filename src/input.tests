@@ -1,0 +1,102 @@
+fn parse(text: [u8]) -> List<Record> {
+  var parser = Parser.new()
+  parser.feed(text)
+  parser.finish()
+}
+
+const huge = "99999999999999999999999999"
+
+test "a time is read as whole thousandths" {
+  expect parse("{each("1", "1.0", "01.000")},2,1")
+    == [Record { time: 1000, tested: 2, germinated: 1 }]
+  expect parse("0.5,1,1\n0.05,1,1\n0.005,1,1\n20000.000,1,1").map(record => record.time)
+    == [500, 50, 5, 20_000_000]
+}
+
+test "blanks around fields, leading zeros and either line end are allowed" {
+  zeros = "0".repeat(100)
+  expect parse(" \t{zeros}7.25\t, {zeros}10 ,\t{zeros}3 {each("", "\n", "\r\n")}")
+    == [Record { time: 7250, tested: 10, germinated: 3 }]
+}
+
+test "blank lines and comments are skipped, but counted" {
+  skipped = "\n \t\r\n# a,b\n\t #é\r\n"
+  expect parse(skipped).is_empty()
+  expect parse("{skipped}x") fails BadLine { problem: :malformed, number: 5 }
+}
+
+test "a line that breaks the grammar is malformed" {
+  line = each(
+    "1",
+    "1,2",
+    "1,2,1,",
+    "1,2,1,0",
+    ",2,1",
+    "1,,1",
+    "1,2,",
+    ",,",
+    "1.,2,1",
+    ".5,2,1",
+    "1.0000,2,1",
+    "1.2.3,2,1",
+    "+1,2,1",
+    "-0,2,1",
+    "1,+2,1",
+    "1,2,-0",
+    "1.-1,2,1",
+    "1e1,2,1",
+    "1,2.0,1",
+    "1,2,1.0",
+    "1 0,2,1",
+    "1. 5,2,1",
+    "1 .5,2,1",
+    "1,1_0,1",
+    "1,2,1 # note",
+    "1,2,1\r",
+    "1,2,1\r\r\n",
+    "\r",
+    "1\r,2,1",
+    "\u{c}1,2,1",
+    "\u{feff}1,2,1",
+    "١,2,1",
+    "{huge},0,x",
+  )
+  expect parse(line) fails BadLine { problem: :malformed, number: 1 }
+}
+
+test "a number past its limit is refused, however long it is" {
+  line = each("20000.001,1,1", "{huge}.999,1,1", "1,0,1", "1,1000001,1", "1,{huge},{huge}9")
+  expect parse(line) fails BadLine { problem: :range, number: 1 }
+  expect parse("1,10,{each("11", "1000001", huge)}") fails BadLine { problem: :count, number: 1 }
+}
+
+test "the first bad line decides" {
+  expect parse("0,1,1\n0,1,2\nx\n") fails BadLine { problem: :count, number: 2 }
+}
+
+test "data line 10001 is refused, whatever it holds" {
+  full = "# lot 7\n" + "1,2,1\n".repeat(10_000) + "\n"
+  expect parse(full).size == 10_000
+  expect parse(full + each("1,2,1", "x")) fails BadLine { problem: :toomany, number: 10_003 }
+}
+
+test "records read back as written, however the input is cut up" (
+  written: List<Record>,
+  has_cr: Bool,
+  extra_bytes: u8,
+) {
+  lines = written.map(record => {
+    "{record.time / 1000}.{(record.time % 1000).zero_pad(3)},{record.tested},{record.germinated}"
+  })
+
+  text = lines.join(if has_cr { "\r\n" } else { "\n" })
+  var parser = Parser.new()
+  for chunk in text.bytes.chunks(1 + Int(extra_bytes)) { parser.feed(chunk) }
+  expect parser.finish() == written
+}
+
+test "damaged input is read or refused, and never panics" (position: u8, byte: u8) {
+  var text = copy "# lot\r\n 10.25 ,100,\t50\n".bytes
+  text[Int(position) % text.size] = byte
+  _ = parse(text) catch bad { expect 1 <= bad.number <= 3 }
+}
