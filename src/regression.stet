@@ -1,0 +1,77 @@
+// Straight lines over time, and the weighted least squares that each step of the fit solves.
+//
+// The spec works in x, which is measured from the mean time. That still cancels badly when nearly
+// all the weight lies in a short stretch far from the mean. So lines and covariances are held about
+// an origin that follows the weight. They're the same lines, and R5's steps don't depend on it.
+import math
+
+// `level` is the line's value at `origin`.
+pub data Line { origin: F64, level: F64, slope: F64 }
+
+pub fn Line.at(self, time: F64) -> F64 { @level + @slope * (time - @origin) }
+
+// Adds `fraction` of `step` to the line. The sum has the step's origin.
+pub fn Line.plus(self, step: Line, fraction: F64 = 1.0) -> Line {
+  Line {
+    origin: step.origin,
+    level: @at(step.origin) + fraction * step.level,
+    slope: @slope + fraction * step.slope,
+  }
+}
+
+// The same line, where `factor` of the old time units make one of the new.
+pub fn Line.rescaled(self, factor: F64) -> Line {
+  Line { origin: @origin / factor, level: @level, slope: @slope * factor }
+}
+
+// The variances of a line's level at `origin` and of its slope, and their covariance.
+pub data Covariance { origin: F64, level: F64, cross: F64, slope: F64 }
+
+// The inverse of the information Σ w·(1, t)ᵀ(1, t), for times that are whole numbers.
+pub fn Covariance.of(times: [F64], weights: [F64]) -> Covariance {
+  require times.size == weights.size
+
+  // With the origin on a whole or half number, distances are exact, and symmetric data give a level
+  // of exactly 0. No time is nearer to the weighted mean, so the determinant doesn't cancel.
+  total = math.exact_sum(weights)
+  origin = (2.0 * math.exact_dot(times, weights) / total).round() / 2.0
+  distances = times.map(time => time - origin)
+  first_moment = math.exact_dot(distances, weights)
+  second_moment = math.exact_dot(distances.map(distance => distance * distance), weights)
+  determinant = total * second_moment - first_moment * first_moment
+  Covariance {
+    origin,
+    level: second_moment / determinant,
+    cross: -first_moment / determinant,
+    slope: total / determinant,
+  }
+}
+
+// The variance of the line's value at a time.
+pub fn Covariance.at(self, time: F64) -> F64 {
+  distance = time - @origin
+  @level + distance * (2.0 * @cross + distance * @slope)
+}
+
+// The covariance times the gradient Σ score·(1, t), which is a step toward the maximum.
+pub fn Covariance.step(self, times: [F64], scores: [F64]) -> Line {
+  require times.size == scores.size
+
+  by_level = math.exact_sum(scores)
+  by_slope = math.exact_dot(times.map(time => time - @origin), scores)
+  Line {
+    origin: @origin,
+    level: @level * by_level + @cross * by_slope,
+    slope: @cross * by_level + @slope * by_slope,
+  }
+}
+
+// The covariance of `Line.rescaled`.
+pub fn Covariance.rescaled(self, factor: F64) -> Covariance {
+  Covariance {
+    origin: @origin / factor,
+    level: @level,
+    cross: @cross * factor,
+    slope: @slope * factor * factor,
+  }
+}
