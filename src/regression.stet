@@ -10,6 +10,9 @@ pub data Line { origin: F64, level: F64, slope: F64 }
 
 pub fn Line.at(self, time: F64) -> F64 { @level + @slope * (time - @origin) }
 
+// The same line, with another origin.
+pub fn Line.about(self, origin: F64) -> Line { Line { origin, level: @at(origin), slope: @slope } }
+
 // Adds `fraction` of `step` to the line. The sum has the step's origin.
 pub fn Line.plus(self, step: Line, fraction: F64 = 1.0) -> Line {
   Line {

@@ -1,0 +1,127 @@
+// Fits the probit line by maximum likelihood (R2 to R7).
+import math
+import ./normal
+import ./records { Group, ticks_per_unit }
+import ./regression { Covariance, Line }
+
+const max_steps = 100
+const max_halvings = 40
+const step_tolerance = 1e-10
+const likelihood_tolerance = 1e-12
+
+// The cases are named as the spec's error words.
+pub type NoFit = times | separated | nonconvergence
+
+// This is in the input's time unit, and the line and the covariance have the same origin. All else
+// in this module is in ticks.
+pub data Fit {
+  line: Line,
+  covariance: Covariance,
+  mean_time: F64,  // Weighted by seeds tested.
+  deviance: F64,
+  degrees_of_freedom: Int,
+}
+
+// The groups have to be in order of time, as `records.merge` gives them.
+pub fn fit(groups: [Group]) -> Fit {
+  if groups.size < 2 { fail NoFit.times }
+  if not records.has_finite_fit(groups) { fail NoFit.separated }
+
+  line = fisher_scoring(groups)
+  covariance = Derivatives.at(line, groups).covariance()
+  unit = F64(ticks_per_unit)
+  Fit {
+    line: line.about(covariance.origin).rescaled(unit),
+    covariance: covariance.rescaled(unit),
+    mean_time: mean_time(groups) / unit,
+    deviance: deviance(line, groups),
+    degrees_of_freedom: groups.size - 2,
+  }
+}
+
+// R5.
+fn fisher_scoring(groups: [Group]) -> Line {
+  mean = mean_time(groups)
+  span = F64(groups[groups.size - 1].time - groups[0].time)
+  level = normal.probit(groups.sum(group => group.germinated), groups.sum(group => group.failed()))
+  var line = Line { origin: mean, level, slope: 0.0 }
+  for _ in 0..max_steps {
+    derivatives = Derivatives.at(line, groups)
+    step = derivatives.covariance().step(derivatives.times, derivatives.scores)
+    fraction = accepted_fraction(line, step, groups) else fail NoFit.nonconvergence
+    line = line.plus(step, fraction)
+
+    // These are the step's two components in the spec's x.
+    is_small = step.at(mean).abs() <= step_tolerance and (step.slope * span).abs() <= step_tolerance
+    if fraction == 1.0 and is_small { return line }
+  }
+
+  fail NoFit.nonconvergence
+}
+
+// The first of 1, 1/2, 1/4 and so on at which the step doesn't lower the likelihood. A step that
+// isn't finite fails every comparison, so it has none.
+fn accepted_fraction(line: Line, step: Line, groups: [Group]) -> F64? {
+  current = log_likelihood(line, groups)
+  lowest_allowed = current - likelihood_tolerance * (1.0 + current.abs())
+  var fraction = 1.0
+  for _ in 0..=max_halvings {
+    if log_likelihood(line.plus(step, fraction), groups) >= lowest_allowed { return fraction }
+    fraction /= 2.0
+  }
+
+  none
+}
+
+fn mean_time(groups: [Group]) -> F64 {
+  // This is at most 2·10^17, so it's exact.
+  F64(groups.sum(group => group.tested * group.time)) / F64(groups.sum(group => group.tested))
+}
+
+fn log_likelihood(line: Line, groups: [Group]) -> F64 {
+  math.exact_sum(groups.map(group => {
+    eta = line.at(F64(group.time))
+    F64(group.germinated) * normal.ln_cdf(eta) + F64(group.failed()) * normal.ln_cdf(-eta)
+  }))
+}
+
+// How each group's log likelihood changes with its η.
+type Derivatives {
+  times: List<F64> = [],
+  scores: List<F64> = [],   // The first derivative.
+  weights: List<F64> = [],  // Minus the expected second derivative, which is R5's w.
+}
+
+fn Derivatives.at(line: Line, groups: [Group]) -> Derivatives {
+  var all = Derivatives {}
+  for group in groups {
+    eta = line.at(F64(group.time))
+    up = normal.density_over_cdf(eta)
+    down = normal.density_over_cdf(-eta)
+    all.times.push(F64(group.time))
+    all.scores.push(F64(group.germinated) * up - F64(group.failed()) * down)
+    all.weights.push(F64(group.tested) * (up * down))
+  }
+
+  all
+}
+
+// R6.
+fn Derivatives.covariance(self) -> Covariance { Covariance.of(@times, @weights) }
+
+// R7.
+fn deviance(line: Line, groups: [Group]) -> F64 {
+  terms = groups.map(group => {
+    eta = line.at(F64(group.time))
+    deviance_term(group.germinated, group.tested, eta)
+      + deviance_term(group.failed(), group.tested, -eta)
+  })
+
+  max(2.0 * math.exact_sum(terms), 0.0)
+}
+
+// count·ln(count / (tested·Φ(η))).
+fn deviance_term(count: Int, tested: Int, eta: F64) -> F64 {
+  if count == 0 { return 0.0 }
+  F64(count) * ((F64(count) / F64(tested)).ln() - normal.ln_cdf(eta))
+}

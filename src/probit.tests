@@ -1,0 +1,60 @@
+// The expected numbers come from following the spec in 60-digit arithmetic.
+
+// Each row is a time in ticks, tested and germinated.
+fn fit_rows(rows: [(Int, Int, Int)]) -> Fit {
+  fit(rows.map(((time, tested, germinated)) => Group { time, tested, germinated }))
+}
+
+// R6's accuracy, where a and b are the true maximum and sa and sb its standard errors.
+fn expect_maximum(found: Fit, a: F64, sa: F64, b: F64, sb: F64) {
+  expect (found.line.at(0.0) - a).abs() <= 1e-8 * sa
+  expect (found.line.slope - b).abs() <= 1e-8 * sb
+  expect (found.covariance.at(0.0).sqrt() - sa).abs() <= 1e-9 * sa
+  expect (found.covariance.slope.sqrt() - sb).abs() <= 1e-9 * sb
+}
+
+test "probits that lie on a line are fitted exactly" {
+  found = fit_rows([(0, 100, 90), (10_000, 100, 50), (20_000, 100, 10)])
+  expect_maximum(found, 1.2815515655446, 0.148930340114497, -0.12815515655446, 0.0120874102916015)
+  expect 0.0 <= found.deviance <= 1e-12
+  expect found.degrees_of_freedom == 1
+}
+
+test "an ordinary lot, with uneven times and samples" {
+  found =
+    fit_rows([(0, 50, 49), (30_000, 50, 44), (60_500, 40, 31), (120_000, 50, 12), (365_250, 25, 0)])
+  expect_maximum(found, 1.9700662264481, 0.226747723974446, -0.022086327577855, 0.00277844007155556)
+  expect (found.deviance - 0.69422776918407).abs() <= 1e-12
+  expect (found.mean_time - 19_051.25 / 215.0).abs() <= 1e-12
+}
+
+test "one seed far out in the wrong tail" {
+  found = fit_rows([(0, 1000, 990), (1000, 1000, 10), (10_000, 1, 1)])
+  expect_maximum(found, 1.2018322072803, 0.0520101384052839, -2.3355439945615, 0.0724467697802538)
+  expect (found.deviance - 872.648228713637).abs() <= 1e-9
+}
+
+test "too few times are reported before separation" {
+  expect fit_rows([(5000, 10, each(0, 3, 10))]) fails :times
+  expect fit_rows([(0, 10, 10), (10_000, 10, 5), (20_000, 10, 0)]) fails :separated
+}
+
+test "scoring that keeps overshooting doesn't converge" {
+  expect fit_rows([(0, 100, 100), (1000, 100, 0), (10_000, 1, 1)]) fails :nonconvergence
+  expect fit_rows([
+    (0, 1_000_000, 1_000_000),
+    (1000, 1_000_000, 0),
+    (20_000_000, 1, 1),
+  ]) fails :nonconvergence
+}
+
+test "a step is halved at most 40 times" {
+  // From this line, the likelihood is no lower for a rise in level of up to about 2.
+  groups = [Group { time: 0, tested: 2, germinated: 1 }]
+  line = Line { origin: 0.0, level: -1.0, slope: 0.0 }
+  expect accepted_fraction(line, Line { ..line, level: 1.5 }, groups) == 1.0
+  expect accepted_fraction(line, Line { ..line, level: F64(1.5).ldexp(40) }, groups)
+    == F64(1).ldexp(-40)
+  too_long = each(F64(1.5).ldexp(41), F64.infinity(), F64.nan())
+  expect accepted_fraction(line, Line { ..line, level: too_long }, groups) is none
+}
