@@ -1,0 +1,54 @@
+// The half-life and its Fieller set (R8 to R12).
+import ./probit { Fit }
+
+pub table Confidence | percent: Str | z: F64 {
+  ninety             | "90"         | 1.6448536269514722
+  ninety_five        | "95"         | 1.959963984540054
+  ninety_nine        | "99"         | 2.5758293035489004
+}
+
+// `outside` is every time up to the first bound, and every time from the second on.
+pub type Interval = bounded(F64, F64) | outside(F64, F64) | all
+
+// R9.
+pub fn half_life(fit: Fit) -> F64? {
+  line = fit.line
+  if line.slope.abs() < 1e-6 * fit.covariance.slope.sqrt() { return none }
+  line.origin - line.level / line.slope
+}
+
+// The set where P·u² + 2Q·u + R ≤ 0, with the time u measured from the fit's origin.
+pub fn interval(fit: Fit, confidence: Confidence) -> Interval {
+  a = fit.line.level
+  b = fit.line.slope
+  v = fit.covariance
+  z2 = confidence.z * confidence.z
+  var p = b * b - z2 * v.slope, q = a * b - z2 * v.cross, r = a * a - z2 * v.level
+
+  // This is Q² − P·R multiplied out, without the two terms a²b² that would cancel.
+  var discriminant =
+    z2 * (a * a * v.slope - 2.0 * a * b * v.cross + v.level * p + z2 * v.cross * v.cross)
+
+  // R10 replaces P in x, which is measured from the mean time. Here, that adds change·(u − mean)².
+  edge = 1e-9 * z2 * v.slope
+  if p.abs() <= edge {
+    change = -edge - p
+    mean = fit.mean_time - fit.line.origin
+    discriminant -= change * (r + mean * (2.0 * q + mean * p))
+    p = -edge
+    q -= change * mean
+    r += change * mean * mean
+  }
+
+  if p < 0.0 and discriminant <= 0.0 { return :all }
+
+  // The roots, in the form that never subtracts nearly equal numbers.
+  numerator = -(q + discriminant.sqrt().copysign(q))
+  far = fit.line.origin + numerator / p
+  near = fit.line.origin + r / numerator
+  if p > 0.0 {
+    :bounded(min(near, far), max(near, far))
+  } else {
+    :outside(min(near, far), max(near, far))
+  }
+}
