@@ -1,0 +1,21 @@
+import ./records
+
+test "a tie in the stored value goes to the even digit" {
+  expect fixed(0.0625, 3) == "0.062"
+  expect fixed(-0.1875, 3) == "-0.188"
+  expect fixed(0.0005, 3) == "0.001"  // This is stored just above the tie.
+  expect fixed(1.0005, 3) == "1.000"  // And this just below it.
+}
+
+test "zero has no sign, and nothing has an exponent" {
+  expect fixed(each(0.0, -0.0, -0.0004, -1e-300), 3) == "0.000"
+  expect fixed(-1e-8, 8) == "-0.00000001"
+  expect fixed(1e21, 3) == "1000000000000000000000.000"
+}
+
+test "symmetric data have their half-life exactly in the middle, so a tie is seen as one" {
+  germinated = each(51..100)
+  groups =
+    records.merge([records.check(0, 100, germinated), records.check(125, 100, 100 - germinated)])
+  expect render(probit.fit(groups), :ninety_five).contains("\nhalf-life 0.062\n")
+}
