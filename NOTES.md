@@ -1,7 +1,10 @@
 # Notes
 
 ## Open questions about the spec
-None so far.
+- **Is R5's stop meant in exact arithmetic?** When the decline takes a tiny part of the time span
+  (0, 0.001 and 0.002, with one more time at 20000), the slope in x is near 10^7, and rounding alone
+  keeps a step above 1e-10. In exact arithmetic those fits converge, so they do here: a step counts
+  as zero once the gradient is smaller than its own rounding error.
 
 ## Rules that must always hold
 1. No seed is lost or counted twice, and the order or splitting of my lines never changes the

@@ -53,7 +53,7 @@ fn fisher_scoring(groups: [Group]) -> Line {
 
     // These are the step's two components in the spec's x.
     is_small = step.at(mean).abs() <= step_tolerance and (step.slope * span).abs() <= step_tolerance
-    if fraction == 1.0 and is_small { return line }
+    if fraction == 1.0 and (is_small or derivatives.is_gradient_zero(step.origin)) { return line }
   }
 
   fail NoFit.nonconvergence
@@ -88,8 +88,9 @@ fn log_likelihood(line: Line, groups: [Group]) -> F64 {
 // How each group's log likelihood changes with its η.
 type Derivatives {
   times: List<F64> = [],
-  scores: List<F64> = [],   // The first derivative.
-  weights: List<F64> = [],  // Minus the expected second derivative, which is R5's w.
+  scores: List<F64> = [],     // The first derivative.
+  weights: List<F64> = [],    // Minus the expected second derivative, which is R5's w.
+  roundings: List<F64> = [],  // About how much rounding error the score can have.
 }
 
 fn Derivatives.at(line: Line, groups: [Group]) -> Derivatives {
@@ -98,12 +99,26 @@ fn Derivatives.at(line: Line, groups: [Group]) -> Derivatives {
     eta = line.at(F64(group.time))
     up = normal.density_over_cdf(eta)
     down = normal.density_over_cdf(-eta)
+    pull_up = F64(group.germinated) * up
+    pull_down = F64(group.failed()) * down
+    weight = F64(group.tested) * (up * down)
     all.times.push(F64(group.time))
-    all.scores.push(F64(group.germinated) * up - F64(group.failed()) * down)
-    all.weights.push(F64(group.tested) * (up * down))
+    all.scores.push(pull_up - pull_down)
+    all.weights.push(weight)
+    all.roundings.push(16.0 * F64.epsilon() * (pull_up + pull_down + weight * eta.abs()))
   }
 
   all
+}
+
+// Whether the gradient is lost in its own rounding error, so that a step from here counts as zero.
+// A line that's steep in x needs this to stop: at a slope of 10^7, neighboring F64s are 2e-9 apart,
+// and R5's 1e-10 is out of reach.
+fn Derivatives.is_gradient_zero(self, origin: F64) -> Bool {
+  distances = @times.map(time => time - origin)
+  math.exact_sum(@scores).abs() <= math.exact_sum(@roundings)
+    and math.exact_dot(distances, @scores).abs()
+      <= math.exact_dot(distances.map(distance => distance.abs()), @roundings)
 }
 
 // R6.

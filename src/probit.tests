@@ -58,3 +58,20 @@ test "a step is halved at most 40 times" {
   too_long = each(F64(1.5).ldexp(41), F64.infinity(), F64.nan())
   expect accepted_fraction(line, Line { ..line, level: too_long }, groups) is none
 }
+
+test "a decline in a tiny part of the time span converges" {
+  early = fit_rows([(0, 100, 90), (1, 100, 50), (2, 100, 20), (20_000_000, 100, 0)])
+  expect_maximum(early, 1.1709543664332, 0.141656716694001, -1047.1937311912, 109.142508358324)
+
+  late =
+    fit_rows([(0, 10, 10), (19_999_998, 100, 90), (19_999_999, 100, 50), (20_000_000, 100, 20)])
+  expect_maximum(late, 20943873.700391, 2182850.06419619, -1047.1937311912, 109.142508358324)
+
+  steep = fit_rows([(0, 38, 0), (5_231_983, 50, 1), (5_231_984, 26, 7)])
+  expect_maximum(steep, -7526773.6385958, 2545063.45233278, 1438.60780603585, 486.443306216158)
+}
+
+test "a slight slope that only a tight cluster determines converges" {
+  found = fit_rows([(0, 1_000_000, 500_000), (1, 1_000_000, 499_999), (20_000_000, 10, 0)])
+  expect_maximum(found, 0.0, 0.0012533141373155, -0.00250662827463363, 1.77245385090653)
+}
