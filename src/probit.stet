@@ -8,6 +8,7 @@ const max_steps = 100
 const max_halvings = 40
 const step_tolerance = 1e-10
 const likelihood_tolerance = 1e-12
+const max_error = 0.5e-8  // In standard errors. It's half of what R6 allows, to leave a margin.
 
 // The cases are named as the spec's error words.
 pub type NoFit = times | separated | nonconvergence
@@ -27,7 +28,7 @@ pub fn fit(groups: [Group]) -> Fit {
   if groups.size < 2 { fail NoFit.times }
   if not records.has_finite_fit(groups) { fail NoFit.separated }
 
-  line = fisher_scoring(groups)
+  line = refined(fisher_scoring(groups), groups)
   covariance = Derivatives.at(line, groups).covariance()
   unit = F64(ticks_per_unit)
   Fit {
@@ -73,6 +74,18 @@ fn accepted_fraction(line: Line, step: Line, groups: [Group]) -> F64? {
   none
 }
 
+// With many seeds and a poor fit, R5 can stop farther from the maximum than R6 allows. A step of
+// Newton's method measures that distance, and from so near it lands on the maximum.
+fn refined(line: Line, groups: [Group]) -> Line {
+  derivatives = Derivatives.at(line, groups)
+  covariance = derivatives.covariance()
+  observed = Covariance.of(derivatives.times, derivatives.curvatures)
+  step = observed.step(derivatives.times, derivatives.scores)
+  is_too_far = step.at(0.0).abs() > max_error * covariance.at(0.0).sqrt()
+    or step.slope.abs() > max_error * covariance.slope.sqrt()
+  if is_too_far { line.plus(step) } else { line }
+}
+
 fn mean_time(groups: [Group]) -> F64 {
   // This is at most 2·10^17, so it's exact.
   F64(groups.sum(group => group.tested * group.time)) / F64(groups.sum(group => group.tested))
@@ -88,9 +101,10 @@ fn log_likelihood(line: Line, groups: [Group]) -> F64 {
 // How each group's log likelihood changes with its η.
 type Derivatives {
   times: List<F64> = [],
-  scores: List<F64> = [],     // The first derivative.
-  weights: List<F64> = [],    // Minus the expected second derivative, which is R5's w.
-  roundings: List<F64> = [],  // About how much rounding error the score can have.
+  scores: List<F64> = [],      // The first derivative.
+  curvatures: List<F64> = [],  // Minus the second derivative.
+  weights: List<F64> = [],     // The expected curvature, which is R5's w.
+  roundings: List<F64> = [],   // About how much rounding error the score can have.
 }
 
 fn Derivatives.at(line: Line, groups: [Group]) -> Derivatives {
@@ -104,6 +118,7 @@ fn Derivatives.at(line: Line, groups: [Group]) -> Derivatives {
     weight = F64(group.tested) * (up * down)
     all.times.push(F64(group.time))
     all.scores.push(pull_up - pull_down)
+    all.curvatures.push(pull_up * (up + eta) + pull_down * (down - eta))
     all.weights.push(weight)
     all.roundings.push(16.0 * F64.epsilon() * (pull_up + pull_down + weight * eta.abs()))
   }

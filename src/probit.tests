@@ -75,3 +75,20 @@ test "a slight slope that only a tight cluster determines converges" {
   found = fit_rows([(0, 1_000_000, 500_000), (1, 1_000_000, 499_999), (20_000_000, 10, 0)])
   expect_maximum(found, 0.0, 0.0012533141373155, -0.00250662827463363, 1.77245385090653)
 }
+
+test "a poor fit to billions of seeds is as accurate as R6 asks" {
+  // R5 alone stops 6e-8 standard errors away.
+  found = fit_rows([
+    (0, 1_000_000_000, 990_000_000),
+    (1000, 1_000_000_000, 400_000_000),
+    (2000, 1_000_000_000, 300_000_000),
+    (5000, 1_000_000_000, 100_000_000),
+  ])
+  expect_maximum(
+    found,
+    0.7664446767826045,
+    3.26150053243435e-5,
+    -0.5026178207081708,
+    1.6130542969152e-5,
+  )
+}
