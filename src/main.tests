@@ -1,4 +1,5 @@
 // These tests run the real main on a simulated machine.
+import random
 import server/scenarios { CommandResult, run_command, start_command }
 
 fn with_tool(scene: fn()) { scenarios.run(main, autostart: false, scene) }
@@ -112,4 +113,102 @@ test "any other command line is a usage error" with scenarios {
 
 test "a usage error doesn't wait for input" with scenarios {
   with_tool(() => { expect start_command("--conf 80").wait_for_exit(1m) == 2 })
+}
+
+// Generated lots. There are few times, so that lines often share one, and they lie in tight
+// clusters that are far apart.
+table Sowing  | ticks: Int {
+  start       | 0
+  next_tick   | 1
+  early       | 1500
+  middle      | 10_000
+  late        | 25_250
+  nearly_last | 19_999_998
+  last        | 20_000_000
+}
+
+type Percent = Int where 0 <= it <= 100
+data Sample { sowing: Sowing, tested: records.Tested, percent: Percent }
+type Lot = List<Sample> where 2 <= it.size <= 12
+
+fn records_of(lot: Lot) -> List<records.Record> {
+  lot.map(
+    sample => records.check(
+      sample.sowing.ticks,
+      sample.tested,
+      sample.tested * sample.percent / 100,
+    )
+  )
+}
+
+// The report for these data lines, or the word for why they have no fit.
+fn outcome(lines: [records.Record], confidence: Confidence) -> Text {
+  var parser = input.Parser.new()
+  for line in lines {
+    parser.feed(
+      "{line.time / 1000}.{(line.time % 1000).zero_pad(3)},{line.tested},{line.germinated}\n"
+    )
+  }
+
+  groups = records.merge(parser.finish())
+  fit = probit.fit(groups) catch no_fit { return no_fit.name }
+  report.render(fit, confidence)
+}
+
+// A printed number as a count of its last digit, or none for any other word.
+fn last_digits(word: Str) -> Int? { word.replace(".", "").to_int() }
+
+test "P4: shuffling and splitting lines leaves the output unchanged" (
+  lot: Lot,
+  confidence: Confidence,
+  seed: u32,
+) {
+  lines = records_of(lot)
+  var rng = random.new(seed), pieces = List<records.Record>()
+  for line in lines {
+    tested = rng.below(line.tested)
+    fewest = max(0, tested - (line.tested - line.germinated))
+    germinated = fewest + rng.below(min(tested, line.germinated) - fewest + 1)
+    if tested > 0 { pieces.push(records.check(line.time, tested, germinated)) }
+    pieces.push(records.check(line.time, line.tested - tested, line.germinated - germinated))
+  }
+
+  rng.shuffle(edit pieces)
+  expect outcome(pieces, confidence) == outcome(lines, confidence)
+}
+
+// P5 allows one unit of the last digit, but the arithmetic is symmetric, so nothing differs.
+test "P5: swapping germinated with failed negates the line and keeps the rest" (
+  lot: Lot,
+  confidence: Confidence,
+) {
+  lines = records_of(lot)
+  swapped = lines.map(line => records.check(line.time, line.tested, line.tested - line.germinated))
+  original = outcome(lines, confidence)
+  mirrored = outcome(swapped, confidence)
+  before = original.words().list()
+  after = mirrored.words().list()
+  expect after.size == before.size
+  for i, word in before {
+    if i > 0 and before[i - 1] is "intercept" | "slope" {
+      expect last_digits(after[i]) == -(last_digits(word) else panic("it should be a number"))
+    } else {
+      expect after[i] == match word {
+        "falling" => "rising"
+        "rising" => "falling"
+        else => word
+      }
+    }
+  }
+}
+
+test "P6: a bounded interval holds the half-life" (lot: Lot, confidence: Confidence) {
+  printed = outcome(records_of(lot), confidence)
+  if not printed.contains("bounded") { return }
+
+  words = printed.words().list()
+  ["half-life", half_life, "interval", "bounded", low, high] =
+    words.last_items(6) else panic("the report should end with the half-life and its bounds")
+  numbers = [low, half_life, high].filter_map(word => last_digits(word))
+  expect numbers.size == 3 and numbers.is_sorted()
 }
