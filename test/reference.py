@@ -1,0 +1,167 @@
+#!/usr/bin/env python3
+"""Compares $PROGRAM with R3 to R12 as the spec words them, in 60-digit arithmetic. Needs mpmath.
+
+Usage: PROGRAM=out/main test/reference.py [CASES]
+"""
+import os
+import random
+import subprocess
+import sys
+from multiprocessing import Pool
+
+try:
+    from mpmath import erfinv, log, mp, mpf, ncdf, npdf, sqrt
+except ImportError:
+    if "SKIP_FILE" not in os.environ:
+        raise
+    with open(os.environ["SKIP_FILE"], "w") as skip:
+        skip.write("mpmath isn't installed")
+    sys.exit(0)
+
+mp.dps = 60
+Z = {90: 1.6448536269514722, 95: 1.959963984540054, 99: 2.5758293035489004}
+
+
+def ln_cdf(eta):
+    # Only a trial step that's about to be halved goes past 1e9, where mpmath is slow.
+    return log(ncdf(eta)) if abs(eta) < 1e9 else min(0, eta * abs(eta) / 2)
+
+
+def fit(rows):
+    """Takes (ticks, tested, germinated) at distinct times. Returns an error word, or the fit in x."""
+    if len(rows) < 2:
+        return "times"
+    grown = [t for t, n, y in rows if y > 0]
+    failed = [t for t, n, y in rows if y < n]
+    if not (grown and failed and min(grown) < max(failed) and min(failed) < max(grown)):
+        return "separated"
+
+    total = sum(n for t, n, y in rows)
+    m = mpf(sum(t * n for t, n, y in rows)) / total / 1000
+    s = mpf(max(rows)[0] - min(rows)[0]) / 1000
+    data = [((mpf(t) / 1000 - m) / s, n, y) for t, n, y in rows]
+
+    def likelihood(a, b):
+        return sum(y * ln_cdf(a + b * x) + (n - y) * ln_cdf(-a - b * x) for x, n, y in data)
+
+    def solve(a, b, observed=False):
+        u0 = u1 = i0 = i1 = i2 = 0
+        for x, n, y in data:
+            eta = a + b * x
+            up, down = npdf(eta) / ncdf(eta), npdf(eta) / ncdf(-eta)
+            u = y * up - (n - y) * down
+            w = y * up * (up + eta) + (n - y) * down * (down - eta) if observed else n * up * down
+            u0, u1, i0, i1, i2 = u0 + u, u1 + u * x, i0 + w, i1 + w * x, i2 + w * x * x
+        det = i0 * i2 - i1 * i1
+        vaa, vab, vbb = i2 / det, -i1 / det, i0 / det
+        return vaa * u0 + vab * u1, vab * u0 + vbb * u1, (vaa, vab, vbb)
+
+    a, b = sqrt(2) * erfinv(mpf(2 * sum(y for t, n, y in rows)) / total - 1), mpf(0)
+    for _ in range(100):
+        try:
+            da, db, _ = solve(a, b)
+        except ZeroDivisionError:
+            return "nonconvergence"
+        before, halvings = likelihood(a, b), 0
+        while likelihood(a + da, b + db) < before - 1e-12 * (1 + abs(before)):
+            if halvings == 40:
+                return "nonconvergence"
+            da, db, halvings = da / 2, db / 2, halvings + 1
+        a, b = a + da, b + db
+        if halvings == 0 and max(abs(da), abs(db)) <= 1e-10:
+            break
+    else:
+        return "nonconvergence"
+
+    for _ in range(3):  # Newton's method, from where R5 stops to the true maximum.
+        da, db, _ = solve(a, b, observed=True)
+        a, b = a + da, b + db
+    vaa, vab, vbb = solve(a, b)[2]
+    saturated = sum(k * log(mpf(k) / n) for t, n, y in rows for k in (y, n - y) if k)
+    return a, b, vaa, vab, vbb, m, s, 2 * (saturated - likelihood(a, b))
+
+
+def report(rows, z):
+    """Returns an error word, or the report's words, with each number as (value, allowed error)."""
+    found = fit(rows)
+    if isinstance(found, str):
+        return found
+
+    a, b, vaa, vab, vbb, m, s, deviance = found
+    z2 = mpf(z) ** 2
+    p, q, r = b * b - z2 * vbb, a * b - z2 * vab, a * a - z2 * vaa
+    if abs(p) <= 1e-9 * z2 * vbb:
+        p = -1e-9 * z2 * vbb
+
+    def number(value, decimals, slack):
+        return value, mpf(10) ** -decimals / 2 + slack
+
+    def time(x, divisor):
+        # R6 lets the slope be off by 1e-8 of its error, which counts for more as `divisor` nears 0.
+        return number(m + s * x, 3, 1e-9 + 1e-8 * abs(s * x) * (1 + sqrt(vbb) / abs(divisor)))
+
+    sa, sb = sqrt(vaa - 2 * m / s * vab + (m / s) ** 2 * vbb), sqrt(vbb) / s
+    words = ["trend", "none" if p < 0 else "falling" if b < 0 else "rising"]
+    words += ["intercept", number(a - b * m / s, 6, 1e-8 * sa), "se", number(sa, 6, 1e-8 * sa)]
+    words += ["slope", number(b / s, 8, 1e-8 * sb), "se", number(sb, 8, 1e-8 * sb)]
+    words += ["deviance", number(deviance, 3, 1e-5), "df", str(len(rows) - 2)]
+    words += ["half-life", "none" if abs(b) < 1e-6 * sqrt(vbb) else time(-a / b, b), "interval"]
+    if q * q - p * r <= 0:
+        return words + ["all"]
+    roots = sorted((-q + sign * sqrt(q * q - p * r)) / p for sign in (-1, 1))
+    return words + ["bounded" if p > 0 else "outside"] + [time(x, p / sqrt(vbb)) for x in roots]
+
+
+def lot(seed):
+    """Ordinary lots, and hard ones: tight clusters, distant times, huge counts and bad fits."""
+    rng = random.Random(seed)
+    width = rng.choice([3, 50, 10_000, 1_000_000, 20_000_000])
+    start = rng.choice([0, rng.randint(0, 20_000_000 - width), 20_000_000 - width])
+    times = {start + rng.randint(0, width) for _ in range(rng.randint(2, 7))}
+    times |= {rng.choice([0, 20_000_000, rng.randint(0, 20_000_000)]) for _ in range(rng.choice([0, 0, 1, 2]))}
+    most = rng.choice([3, 50, 400, 10**6, 10**9])
+    level, slope = rng.gauss(0, 2), rng.gauss(0, 1) * rng.choice([0, 0.01, 2, 6]) / width
+    misfit = rng.choice([0, 0, 0.3, 2])
+    rows = []
+    for t in sorted(times):
+        n = rng.choice([most, rng.randint(1, most), rng.randint(1, 3)])
+        p = float(ncdf(level + slope * (t - start - width / 2) + rng.gauss(0, misfit)))
+        y = round(n * p + rng.gauss(0, 1) * (n * p * (1 - p)) ** 0.5)
+        rows.append((t, n, min(max(y, 0), n)))
+    return rows, rng.choice(list(Z))
+
+
+def data_lines(rows):
+    for t, n, y in rows:
+        while n > 0:
+            tested = min(n, 10**6)
+            germinated = min(y, tested)
+            yield f"{t // 1000}.{t % 1000:03},{tested},{germinated}\n"
+            n, y = n - tested, y - germinated
+
+
+def compare(seed):
+    """Returns the expected outcome, and whether the program agrees."""
+    rows, percent = lot(seed)
+    expected = report(rows, Z[percent])
+    command = [os.environ["PROGRAM"], "--conf", str(percent)]
+    run = subprocess.run(command, input="".join(data_lines(rows)), capture_output=True, text=True)
+    if isinstance(expected, str):
+        agrees = (run.returncode, run.stdout, run.stderr) == (4, "", f"error: {expected}\n")
+    else:
+        words = run.stdout.split()
+        agrees = run.returncode == 0 and len(words) == len(expected) and all(
+            word == want if isinstance(want, str) else word != "none" and abs(mpf(word) - want[0]) <= want[1]
+            for word, want in zip(words, expected)
+        )
+    if not agrees:
+        shown = expected if isinstance(expected, str) else [w if isinstance(w, str) else float(w[0]) for w in expected]
+        print(f"seed {seed}: {rows}\n  expected {shown}\n  got {run.stdout + run.stderr!r}", flush=True)
+    return expected if isinstance(expected, str) else "fit", agrees
+
+
+if __name__ == "__main__":
+    with Pool() as pool:
+        results = pool.map(compare, range(int(sys.argv[1]) if len(sys.argv) > 1 else 500), 10)
+    print({result: results.count(result) for result in sorted(set(results))})
+    sys.exit(0 if all(agrees for _, agrees in results) else 1)
