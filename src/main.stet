@@ -50,7 +50,8 @@ fn run() {
   }
 }
 
-fn main() -> u8 {
+// The list is all that the spec lets the program reach.
+fn main() -> u8 uses Env.args, Stdin, Stdout, Log {
   run() catch failure {
     return io.report(failure.exit_code, "error: {system.unquoted_line(failure.message)}")
   }
