@@ -25,3 +25,11 @@
 6. A run prints either the whole report or one line of error, and never both.
 
 ## Other rules that a user would notice
+- A carriage return counts as a line end only just before a line feed. Anywhere else in a data line
+  it's `malformed`, even as the last byte of the input. So is a byte-order mark.
+- A comment may hold any bytes, ASCII or not.
+- A number with any count of digits is `range` or `count` if it's too large, and not `malformed`.
+- `--help` and `--conf=95` are `usage` errors.
+- If standard input can't be read, or standard output can't be written, the error is `input` or
+  `output`, followed by the reason, and the exit code is 1.
+- The current line is held in memory, so memory use grows with the longest line.
