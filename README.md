@@ -31,7 +31,7 @@ The compiler also checks that the program reaches only its arguments and the sta
 - Parsing, the error messages and exit codes, and how the command joins the proved parts together.
 - All floating-point work: the normal distribution, the fit, the interval and rounding.
   test/reference.py compares the built program with the spec's method in 60-digit arithmetic, on
-  ordinary and extreme lots. It needs Python's mpmath, and is skipped without it.
+  ordinary and extreme lots.
 - Shuffling or splitting lines changes nothing (P4), swapping germinated with failed mirrors the fit
   (P5), and bounds hold the half-life (P6), all on generated lots.
 - The largest input, very long lines and streams that fail, in test/limits.sh.

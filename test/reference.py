@@ -1,30 +1,70 @@
 #!/usr/bin/env python3
-"""Compares $PROGRAM with R3 to R12 as the spec words them, in 60-digit arithmetic. Needs mpmath.
+"""Compares $PROGRAM with R3 to R12 as the spec words them, in 60-digit arithmetic.
+It needs only Python's standard library, so it's never skipped.
 
 Usage: PROGRAM=out/main test/reference.py [CASES]
 """
+import math
 import os
 import random
+import statistics
 import subprocess
 import sys
+from decimal import MAX_EMAX, MIN_EMIN, Context, Decimal, setcontext
+from functools import lru_cache
 from multiprocessing import Pool
 
-try:
-    from mpmath import erfinv, log, mp, mpf, ncdf, npdf, sqrt
-except ImportError:
-    if "SKIP_FILE" not in os.environ:
-        raise
-    with open(os.environ["SKIP_FILE"], "w") as skip:
-        skip.write("mpmath isn't installed")
-    sys.exit(0)
-
-mp.dps = 60
-Z = {90: 1.6448536269514722, 95: 1.959963984540054, 99: 2.5758293035489004}
+# The 20 spare digits cover what the series in `tail` cancels.
+setcontext(Context(prec=80, Emin=MIN_EMIN, Emax=MAX_EMAX))
+PI = Decimal("3.14159265358979323846264338327950288419716939937510582097494459230781640628620899")
+ROOT_TAU = (2 * PI).sqrt()
+Z = {90: "1.6448536269514722", 95: "1.959963984540054", 99: "2.5758293035489004"}
+R6 = Decimal("1e-8")  # How far a and b may be from the maximum, in standard errors.
+sqrt, log = Decimal.sqrt, Decimal.ln
 
 
-def ln_cdf(eta):
-    # Only a trial step that's about to be halved goes past 1e9, where mpmath is slow.
-    return log(ncdf(eta)) if abs(eta) < 1e9 else min(0, eta * abs(eta) / 2)
+def density(x):
+    return (-x * x / 2).exp() / ROOT_TAU
+
+
+def tail(u):
+    """(1 - Φ(u)) / φ(u) for u >= 0, by a power series or, far out, a continued fraction."""
+    if u > 8:
+        ratio = u
+        for k in range(200, 0, -1):
+            ratio = u + k / ratio
+        return 1 / ratio
+    total, term, k = 0, u, 1
+    while total + term != total:
+        total, term, k = total + term, term * u * u / (k + 2), k + 2
+    return 1 / (2 * density(u)) - total
+
+
+@lru_cache(maxsize=64)
+def normal(eta):
+    """Returns ln Φ(η) and φ(η)/Φ(η)."""
+    if eta < 0:
+        ratio = tail(-eta)
+        return log(ratio / ROOT_TAU) - eta * eta / 2, 1 / ratio
+    cdf = 1 - density(eta) * tail(eta)
+    return log(cdf), density(eta) / cdf
+
+
+def probit(chance):
+    """Φ⁻¹, by Newton's method from its value in doubles."""
+    x = Decimal(statistics.NormalDist().inv_cdf(float(chance)))
+    for _ in range(3):
+        ln_cdf, ratio = normal(x)
+        x -= (ln_cdf - log(chance)) / ratio
+    return x
+
+
+def check_normal():
+    """The reference's own Φ has to agree with the C library's, and its two methods with each other."""
+    for tenths in range(-370, 80):
+        cdf = normal(Decimal(tenths) / 10)[0].exp()
+        assert math.isclose(cdf, math.erfc(-tenths / 10 / 2**0.5) / 2, rel_tol=1e-12), tenths
+    assert abs(tail(Decimal(8)) - tail(8 + Decimal("1e-70"))) < 1e-60
 
 
 def fit(rows):
@@ -37,18 +77,18 @@ def fit(rows):
         return "separated"
 
     total = sum(n for t, n, y in rows)
-    m = mpf(sum(t * n for t, n, y in rows)) / total / 1000
-    s = mpf(max(rows)[0] - min(rows)[0]) / 1000
-    data = [((mpf(t) / 1000 - m) / s, n, y) for t, n, y in rows]
+    m = Decimal(sum(t * n for t, n, y in rows)) / total / 1000
+    s = Decimal(max(rows)[0] - min(rows)[0]) / 1000
+    data = [((Decimal(t) / 1000 - m) / s, n, y) for t, n, y in rows]
 
     def likelihood(a, b):
-        return sum(y * ln_cdf(a + b * x) + (n - y) * ln_cdf(-a - b * x) for x, n, y in data)
+        return sum(y * normal(a + b * x)[0] + (n - y) * normal(-a - b * x)[0] for x, n, y in data)
 
     def solve(a, b, observed=False):
         u0 = u1 = i0 = i1 = i2 = 0
         for x, n, y in data:
             eta = a + b * x
-            up, down = npdf(eta) / ncdf(eta), npdf(eta) / ncdf(-eta)
+            up, down = normal(eta)[1], normal(-eta)[1]
             u = y * up - (n - y) * down
             w = y * up * (up + eta) + (n - y) * down * (down - eta) if observed else n * up * down
             u0, u1, i0, i1, i2 = u0 + u, u1 + u * x, i0 + w, i1 + w * x, i2 + w * x * x
@@ -56,14 +96,14 @@ def fit(rows):
         vaa, vab, vbb = i2 / det, -i1 / det, i0 / det
         return vaa * u0 + vab * u1, vab * u0 + vbb * u1, (vaa, vab, vbb)
 
-    a, b = sqrt(2) * erfinv(mpf(2 * sum(y for t, n, y in rows)) / total - 1), mpf(0)
+    a, b = probit(Decimal(sum(y for t, n, y in rows)) / total), Decimal(0)
     for _ in range(100):
         try:
             da, db, _ = solve(a, b)
-        except ZeroDivisionError:
+        except ArithmeticError:  # The information is singular.
             return "nonconvergence"
         before, halvings = likelihood(a, b), 0
-        while likelihood(a + da, b + db) < before - 1e-12 * (1 + abs(before)):
+        while likelihood(a + da, b + db) < before - Decimal("1e-12") * (1 + abs(before)):
             if halvings == 40:
                 return "nonconvergence"
             da, db, halvings = da / 2, db / 2, halvings + 1
@@ -77,7 +117,7 @@ def fit(rows):
         da, db, _ = solve(a, b, observed=True)
         a, b = a + da, b + db
     vaa, vab, vbb = solve(a, b)[2]
-    saturated = sum(k * log(mpf(k) / n) for t, n, y in rows for k in (y, n - y) if k)
+    saturated = sum(k * log(Decimal(k) / n) for t, n, y in rows for k in (y, n - y) if k)
     return a, b, vaa, vab, vbb, m, s, 2 * (saturated - likelihood(a, b))
 
 
@@ -88,24 +128,24 @@ def report(rows, z):
         return found
 
     a, b, vaa, vab, vbb, m, s, deviance = found
-    z2 = mpf(z) ** 2
+    z2 = Decimal(z) ** 2
     p, q, r = b * b - z2 * vbb, a * b - z2 * vab, a * a - z2 * vaa
-    if abs(p) <= 1e-9 * z2 * vbb:
-        p = -1e-9 * z2 * vbb
+    if abs(p) <= z2 * vbb / 10**9:
+        p = -z2 * vbb / 10**9
 
     def number(value, decimals, slack):
-        return value, mpf(10) ** -decimals / 2 + slack
+        return value, Decimal(10) ** -decimals / 2 + slack
 
     def time(x, divisor):
         # R6 lets the slope be off by 1e-8 of its error, which counts for more as `divisor` nears 0.
-        return number(m + s * x, 3, 1e-9 + 1e-8 * abs(s * x) * (1 + sqrt(vbb) / abs(divisor)))
+        return number(m + s * x, 3, Decimal("1e-9") + R6 * abs(s * x) * (1 + sqrt(vbb) / abs(divisor)))
 
     sa, sb = sqrt(vaa - 2 * m / s * vab + (m / s) ** 2 * vbb), sqrt(vbb) / s
     words = ["trend", "none" if p < 0 else "falling" if b < 0 else "rising"]
-    words += ["intercept", number(a - b * m / s, 6, 1e-8 * sa), "se", number(sa, 6, 1e-8 * sa)]
-    words += ["slope", number(b / s, 8, 1e-8 * sb), "se", number(sb, 8, 1e-8 * sb)]
-    words += ["deviance", number(deviance, 3, 1e-5), "df", str(len(rows) - 2)]
-    words += ["half-life", "none" if abs(b) < 1e-6 * sqrt(vbb) else time(-a / b, b), "interval"]
+    words += ["intercept", number(a - b * m / s, 6, R6 * sa), "se", number(sa, 6, R6 * sa)]
+    words += ["slope", number(b / s, 8, R6 * sb), "se", number(sb, 8, R6 * sb)]
+    words += ["deviance", number(deviance, 3, Decimal("1e-5")), "df", str(len(rows) - 2)]
+    words += ["half-life", "none" if abs(b) < sqrt(vbb) / 10**6 else time(-a / b, b), "interval"]
     if q * q - p * r <= 0:
         return words + ["all"]
     roots = sorted((-q + sign * sqrt(q * q - p * r)) / p for sign in (-1, 1))
@@ -125,7 +165,7 @@ def lot(seed):
     rows = []
     for t in sorted(times):
         n = rng.choice([most, rng.randint(1, most), rng.randint(1, 3)])
-        p = float(ncdf(level + slope * (t - start - width / 2) + rng.gauss(0, misfit)))
+        p = math.erfc(-(level + slope * (t - start - width / 2) + rng.gauss(0, misfit)) / 2**0.5) / 2
         y = round(n * p + rng.gauss(0, 1) * (n * p * (1 - p)) ** 0.5)
         rows.append((t, n, min(max(y, 0), n)))
     return rows, rng.choice(list(Z))
@@ -151,7 +191,7 @@ def compare(seed):
     else:
         words = run.stdout.split()
         agrees = run.returncode == 0 and len(words) == len(expected) and all(
-            word == want if isinstance(want, str) else word != "none" and abs(mpf(word) - want[0]) <= want[1]
+            word == want if isinstance(want, str) else word != "none" and abs(Decimal(word) - want[0]) <= want[1]
             for word, want in zip(words, expected)
         )
     if not agrees:
@@ -161,6 +201,7 @@ def compare(seed):
 
 
 if __name__ == "__main__":
+    check_normal()
     with Pool() as pool:
         results = pool.map(compare, range(int(sys.argv[1]) if len(sys.argv) > 1 else 500), 10)
     print({result: results.count(result) for result in sorted(set(results))})
