@@ -7,9 +7,11 @@ Usage: PROGRAM=out/main test/reference.py [CASES]
 import math
 import os
 import random
+import re
 import statistics
 import subprocess
 import sys
+from collections import Counter
 from decimal import MAX_EMAX, MIN_EMIN, Context, Decimal, setcontext
 from functools import lru_cache
 from multiprocessing import Pool
@@ -21,6 +23,17 @@ ROOT_TAU = (2 * PI).sqrt()
 Z = {90: "1.6448536269514722", 95: "1.959963984540054", 99: "2.5758293035489004"}
 R6 = Decimal("1e-8")  # How far a and b may be from the maximum, in standard errors.
 sqrt, log = Decimal.sqrt, Decimal.ln
+
+# The spec's layout, where <N> is a number with N decimals, no extra leading zero and no "-0.000".
+LAYOUT = re.sub(
+    r"<(\d)>",
+    lambda found: rf"(?!-0\.0+\s)-?(0|[1-9]\d*)\.\d{{{found[1]}}}",
+    r"trend \w+\nintercept <6> se <6>\nslope <8> se <8>\ndeviance <3> df \d+\n"
+    r"half-life (<3>|none)\ninterval (all|\w+ <3> <3>)\n",
+)
+
+# The lots have to reach each of these, or else agreeing on them would show little.
+OUTCOMES = {"times", "separated", "nonconvergence", "falling", "rising", "outside", "all", "flat"}
 
 
 def density(x):
@@ -153,7 +166,7 @@ def report(rows, z):
 
 
 def lot(seed):
-    """Ordinary lots, and hard ones: tight clusters, distant times, huge counts and bad fits."""
+    """Ordinary lots, and hard ones: tight clusters, distant times, huge counts, bad fits and flat lines."""
     rng = random.Random(seed)
     width = rng.choice([3, 50, 10_000, 1_000_000, 20_000_000])
     start = rng.choice([0, rng.randint(0, 20_000_000 - width), 20_000_000 - width])
@@ -168,6 +181,8 @@ def lot(seed):
         p = math.erfc(-(level + slope * (t - start - width / 2) + rng.gauss(0, misfit)) / 2**0.5) / 2
         y = round(n * p + rng.gauss(0, 1) * (n * p * (1 - p)) ** 0.5)
         rows.append((t, n, min(max(y, 0), n)))
+    if seed % 20 == 19:  # The same sample at every time, which has no half-life.
+        rows = [(t, *rows[0][1:]) for t, n, y in rows]
     return rows, rng.choice(list(Z))
 
 
@@ -180,29 +195,42 @@ def data_lines(rows):
             n, y = n - tested, y - germinated
 
 
+def outcome(expected):
+    if isinstance(expected, str):
+        return expected
+    if expected[1] != "none":
+        return expected[1]
+    return "flat" if expected[expected.index("half-life") + 1] == "none" else expected[expected.index("interval") + 1]
+
+
 def compare(seed):
     """Returns the expected outcome, and whether the program agrees."""
     rows, percent = lot(seed)
     expected = report(rows, Z[percent])
     command = [os.environ["PROGRAM"], "--conf", str(percent)]
-    run = subprocess.run(command, input="".join(data_lines(rows)), capture_output=True, text=True)
+    lines = list(data_lines(rows))
+    random.Random(seed).shuffle(lines)
+    run = subprocess.run(command, input="".join(lines), capture_output=True, text=True)
     if isinstance(expected, str):
         agrees = (run.returncode, run.stdout, run.stderr) == (4, "", f"error: {expected}\n")
     else:
         words = run.stdout.split()
-        agrees = run.returncode == 0 and len(words) == len(expected) and all(
+        is_report = (run.returncode, run.stderr) == (0, "") and re.fullmatch(LAYOUT, run.stdout) is not None
+        agrees = is_report and len(words) == len(expected) and all(
             word == want if isinstance(want, str) else word != "none" and abs(Decimal(word) - want[0]) <= want[1]
             for word, want in zip(words, expected)
         )
     if not agrees:
         shown = expected if isinstance(expected, str) else [w if isinstance(w, str) else float(w[0]) for w in expected]
         print(f"seed {seed}: {rows}\n  expected {shown}\n  got {run.stdout + run.stderr!r}", flush=True)
-    return expected if isinstance(expected, str) else "fit", agrees
+    return outcome(expected), agrees
 
 
 if __name__ == "__main__":
     check_normal()
     with Pool() as pool:
         results = pool.map(compare, range(int(sys.argv[1]) if len(sys.argv) > 1 else 500), 10)
-    print({result: results.count(result) for result in sorted(set(results))})
-    sys.exit(0 if all(agrees for _, agrees in results) else 1)
+    reached = Counter(word for word, _ in results)
+    print(dict(reached))
+    assert all(agrees for _, agrees in results), "the program disagrees with the reference"
+    assert set(reached) == OUTCOMES, f"no lot reached {OUTCOMES - set(reached)}"
