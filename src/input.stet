@@ -1,4 +1,5 @@
 // Turns the bytes of the input into records.
+import ./grammar
 import ./records { Record, max_records, ticks_per_unit }
 
 const blank = ascii_set(" \t")
@@ -35,7 +36,7 @@ pub fn Parser.finish(take self) -> Records {
 fn Parser.end_line(edit self) {
   @lines_read += 1
   number = @lines_read
-  line = @partial_line.trim_chars(blank)
+  line = trim_blanks(@partial_line)
   if not line.is_empty() and not line.starts_with("#") {
     if @records.size == max_records { fail BadLine { problem: :toomany, number } }
     record = parse_record(line) catch problem { fail BadLine { problem, number } }
@@ -48,11 +49,20 @@ fn Parser.end_line(edit self) {
 // A number that's too large to hold is read as a smaller one that's still far past every limit, so
 // it's refused by `check`, and only after all three fields have passed their grammar.
 fn parse_record(line: [u8]) -> Record {
+  // A line is accepted exactly when the spec allows it, with the values that it spells. Otherwise
+  // the error is the spec's.
+  claim succeeds == (grammar.numbers_in(line) succeeds)
+  claim if succeeds { grammar.numbers_of(result) == grammar.numbers_in(line) }
+  claim if fails problem { grammar.numbers_in(line) fails problem }
+
+  proof parts_three(line, ',')
   (first, some(rest)) = line.cut(',') else fail Problem.malformed
   (second, some(third)) = rest.cut(',') else fail Problem.malformed
-  time = parse_ticks(first.trim_chars(blank)) else fail Problem.malformed
-  tested = second.trim_chars(blank).parse_size_clamped() else fail Problem.malformed
-  germinated = third.trim_chars(blank).parse_size_clamped() else fail Problem.malformed
+  prove if third.has(',') { not grammar.is_number(grammar.trimmed(third)) }
+  prove if not third.has(',') { line.parts(',') == [first, second, third] }
+  time = parse_ticks(trim_blanks(first)) else fail Problem.malformed
+  tested = parse_count(trim_blanks(second)) else fail Problem.malformed
+  germinated = parse_count(trim_blanks(third)) else fail Problem.malformed
   records.check(time, tested, germinated) catch invalid {
     match invalid {
       :range => fail Problem.range
@@ -61,7 +71,29 @@ fn parse_record(line: [u8]) -> Record {
   }
 }
 
+fn trim_blanks(text: [u8]) -> [u8] {
+  claim result == grammar.trimmed(text)
+
+  text.trim_chars(blank)
+}
+
+fn parse_count(field: [u8]) -> Int? {
+  // The value is exact up to the limit, and a value past the limit stays past it.
+  claim (result is not none) == grammar.is_number(field)
+  claim if result is some(count) {
+    min(count, 1_000_001) == min(value_of_digits(field, 10), 1_000_001)
+  }
+
+  field.parse_size_clamped()
+}
+
 fn parse_ticks(field: [u8]) -> Int? {
+  // The value is exact up to the limit, and a value past the limit stays past it.
+  claim (result is not none) == grammar.is_time(field)
+  claim if result is some(ticks) {
+    min(ticks, 20_000_001) == min(grammar.thousandths(field), 20_000_001)
+  }
+
   (whole, decimals) = field.cut('.')
   units: Int = try whole.parse_size_clamped()
   fraction = if decimals is some(digits) { try parse_thousandths(digits) } else { 0 }
