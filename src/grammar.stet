@@ -1,6 +1,6 @@
 // What the spec says an input means. Only claims use this, and it shares no code or constant with
 // the parser in input.stet, so that one slip can't change both.
-import ./input { Problem }
+import ./input { BadLine, Problem }
 import ./records { Record }
 
 // The numbers that a data line spells, however large they are. The time is in thousandths.
@@ -8,6 +8,38 @@ pub spec data Numbers { time: Int, tested: Int, germinated: Int }
 
 pub spec fn numbers_of(record: Record) -> Numbers {
   Numbers { time: record.time, tested: record.tested, germinated: record.germinated }
+}
+
+// The first bad line, counting all lines from 1.
+pub spec data Refusal { problem: Problem, number: Int }
+
+// The data lines of a whole input, in order. `line_list` ends a line at LF or CRLF, and lets the
+// last line end be missing.
+pub spec fn data_in(text: [u8]) -> [Numbers] fails Refusal { data_in_lines(text.line_list()) }
+
+pub spec fn data_in_lines(lines: [[u8]]) -> [Numbers] fails Refusal {
+  line = lines.last() else return []
+  earlier = data_in_lines(lines[..lines.size - 1])
+  with_line(earlier, line) catch problem { fail Refusal { problem, number: lines.size } }
+}
+
+// The data lines after one more line of input.
+pub spec fn with_line(earlier: [Numbers], line: [u8]) -> [Numbers] fails Problem {
+  opaque
+
+  content = trimmed(line)
+  if content.size == 0 or content[0] == '#' { return earlier }
+  if earlier.size >= 10_000 { fail :toomany }
+  earlier + [numbers_in(content)]
+}
+
+// Whether the parser's answer for a text is the spec's.
+pub spec fn is_read_as(text: [u8], records: [Record]) -> Bool {
+  data_in(text) returns numbers and numbers == records.map(record => numbers_of(record))
+}
+
+pub spec fn is_refused_as(text: [u8], bad: BadLine) -> Bool {
+  data_in(text) fails refusal and refusal.problem == bad.problem and refusal.number == bad.number
 }
 
 // Spaces and tabs around a field are ignored.
@@ -50,6 +82,8 @@ spec fn digit_at(digits: [u8], at: Int) -> Int {
 
 // The numbers of a data line, or the first of the spec's errors that applies to it.
 pub spec fn numbers_in(line: [u8]) -> Numbers fails Problem {
+  opaque
+
   fields = line.parts(',')
   if fields.size != 3 { fail :malformed }
 

@@ -1,4 +1,6 @@
 // Turns the bytes of the input into records.
+part proofs/input
+
 import ./grammar
 import ./records { Record, max_records, ticks_per_unit }
 
@@ -11,16 +13,67 @@ pub data BadLine { problem: Problem, number: Int }
 pub type Records = List<Record> where it.size <= max_records
 
 // Takes the input in pieces of any size, and keeps no more of it than the current line.
-pub type Parser { records: Records = [], partial_line: List<u8> = [], lines_read: Int = 0 }
+pub type Parser {
+  records: Records = [],
+  partial_line: List<u8> = [],
+  lines_read: Int = 0,
+  ended: ProofOnly<List<u8>> = proof_only([]),  // The input up to its last line feed.
+}
 
-pub fn Parser.new() -> Parser { Parser {} }
+spec fn Parser.numbers(self) -> [grammar.Numbers] {
+  @records.map(record => grammar.numbers_of(record))
+}
+
+// All that the parser has been fed.
+pub spec fn Parser.text(self) -> [u8] { @ended + @partial_line }
+
+// Whether the parser holds what the spec makes of the lines that have ended. This isn't a claim on
+// the type, since a parser that has failed needn't keep it, and mustn't be fed again.
+pub spec fn Parser.is_consistent(self) -> Bool {
+  is_whole_lines(@ended)
+    and not @partial_line.has('\n')
+    and @lines_read == @ended.line_list().size
+    and grammar.is_read_as(@ended, @records)
+}
+
+pub fn Parser.new() -> Parser {
+  claim result.is_consistent() and result.text() == []
+
+  Parser {}
+}
 
 pub fn Parser.feed(edit self, chunk: [u8]) {
+  proved require @is_consistent()
+
+  // Where the input is cut into pieces makes no difference, and nor does what follows a bad line.
+  claim if succeeds { @is_consistent() and @text() == (old self).text() + chunk }
+  claim if fails bad {
+    every more: [u8] { grammar.is_refused_as((old self).text() + chunk + more, bad) }
+  }
+
+  spec text = @text() + chunk
   var rest = chunk
   while rest.find('\n') is some(end) {
+    invariant @is_consistent() and @text() + rest == text
+
+    spec line = @partial_line + rest[..end]
+    spec ended = @ended + line + ['\n']
+    proof one_more_line(@ended, line)
+    prove ended + rest[end + 1..] == text
+
     @partial_line.extend(rest[..end])
     if @partial_line.ends_with("\r") { _ = @partial_line.pop() }
-    @end_line()
+    prove @partial_line == without_cr(line)
+    @end_line() catch bad {
+      prove grammar.is_refused_as(ended, bad)
+      prove every more: [u8] { grammar.is_refused_as(text + more, bad) } by {
+        first_bad_line_decides(ended, rest[end + 1..] + more, bad)
+      }
+
+      fail bad
+    }
+
+    @ended = proof_only(ended)
     rest = rest[end + 1..]
   }
 
@@ -29,11 +82,28 @@ pub fn Parser.feed(edit self, chunk: [u8]) {
 
 // Reads the last line, if it had no line end, and returns all the records.
 pub fn Parser.finish(take self) -> Records {
+  proved require @is_consistent()
+
+  claim if succeeds { grammar.is_read_as((old self).text(), result) }
+  claim if fails bad { grammar.is_refused_as((old self).text(), bad) }
+
+  proof unfinished_line(@ended, @partial_line)
   @end_line()
   @records
 }
 
 fn Parser.end_line(edit self) {
+  spec next = grammar.with_line((old self).numbers(), old @partial_line)
+  claim if succeeds {
+    next succeeds and @numbers() == next and @partial_line.is_empty()
+  }
+
+  claim if fails bad {
+    next fails problem and problem == bad.problem and bad.number == @lines_read
+  }
+
+  claim @lines_read == old @lines_read + 1 and @ended == old @ended
+
   @lines_read += 1
   number = @lines_read
   line = trim_blanks(@partial_line)

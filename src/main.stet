@@ -2,6 +2,7 @@
 import io
 import system
 import ./fieller { Confidence }
+import ./grammar
 import ./input
 import ./probit
 import ./records
@@ -18,10 +19,37 @@ fn parse_arguments(arguments: [Text]) -> Confidence? {
   }
 }
 
+// All that has been read from standard input so far.
+spec fn text_read() -> [u8] {
+  io.read_stdin_chunk.calls.flat_map(call => if call.result is some(some(chunk)) {
+    chunk
+  } else {
+    []
+  })
+}
+
+spec fn has_input_ended() -> Bool { last io.read_stdin_chunk returned none }
+
 // Stops reading at the first bad line.
 fn read_records() -> input.Records {
+  claim if succeeds {
+    has_input_ended() and grammar.is_read_as(text_read(), result)
+  }
+
+  claim if fails input.BadLine(bad) { grammar.is_refused_as(text_read(), bad) }
+  claim if fails input.BadLine(bad) {
+    has_input_ended() or every unread: [u8] { grammar.is_refused_as(text_read() + unread, bad) }
+  }
+
+  claim (fails io.Error(_)) == (io.read_stdin_chunk failed _)
+
   var parser = input.Parser.new()
-  while io.read_stdin_chunk() is some(chunk) { parser.feed(chunk) }
+  while io.read_stdin_chunk() is some(chunk) {
+    invariant parser.is_consistent() and parser.text() == text_read()
+
+    parser.feed(chunk)
+  }
+
   parser.finish()
 }
 
