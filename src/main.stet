@@ -5,7 +5,6 @@ import ./fieller { Confidence }
 import ./grammar
 import ./input
 import ./probit
-import ./records
 import ./report
 
 // `message` follows "error: " on standard error.
@@ -69,9 +68,7 @@ fn run() {
 
   if lines.is_empty() { fail Failure { exit_code: 3, message: "empty" } }
 
-  fit = probit.fit(records.merge(lines)) catch no_fit {
-    fail Failure { exit_code: 4, message: no_fit.name }
-  }
+  fit = probit.fit_lines(lines) catch no_fit { fail Failure { exit_code: 4, message: no_fit.name } }
 
   io.write_stdout(report.render(fit, confidence)) catch cause {
     fail Failure { exit_code: 1, message: "output {cause.unquoted()}" }

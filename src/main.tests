@@ -1,6 +1,7 @@
 // These tests run the real main on a simulated machine.
 import random
 import server/scenarios { CommandResult, run_command, start_command }
+import ./records
 
 fn with_tool(scene: fn()) { scenarios.run(main, autostart: false, scene) }
 
@@ -150,8 +151,8 @@ fn outcome(lines: [records.Record], confidence: Confidence) -> Text {
     )
   }
 
-  groups = records.merge(parser.finish())
-  fit = probit.fit(groups) catch no_fit { return no_fit.name }
+  parsed = parser.finish()
+  fit = probit.fit_lines(parsed) catch no_fit { return no_fit.name }
   report.render(fit, confidence)
 }
 

@@ -1,7 +1,7 @@
 // Fits the probit line by maximum likelihood (R2 to R7).
 import math
 import ./normal
-import ./records { Group, ticks_per_unit }
+import ./records { Group, Record, ticks_per_unit }
 import ./regression { Covariance, Line }
 
 const max_steps = 100
@@ -23,8 +23,24 @@ pub data Fit {
   degrees_of_freedom: Int,
 }
 
-// The groups have to be in order of time, as `records.merge` gives them.
+// Fits the data lines, which may be in any order.
+pub fn fit_lines(lines: [Record]) -> Fit {
+  require lines.size <= records.max_records
+
+  // R3 and R4, from the lines themselves. This joins P1 to P2.
+  claim (fails :times) == not records.has_two_times(lines)
+  claim (fails :separated) == (records.has_two_times(lines) and not records.has_overlap(lines))
+
+  fit(records.merge(lines))
+}
+
 pub fn fit(groups: [Group]) -> Fit {
+  proved require records.is_in_time_order(groups)
+
+  claim (fails :times) == (groups.size < 2)
+  claim (fails :separated) == (groups.size >= 2 and not records.has_finite_fit(groups))
+  claim if succeeds { result.degrees_of_freedom == groups.size - 2 }
+
   if groups.size < 2 { fail NoFit.times }
   if not records.has_finite_fit(groups) { fail NoFit.separated }
 
@@ -42,8 +58,10 @@ pub fn fit(groups: [Group]) -> Fit {
 
 // R5.
 fn fisher_scoring(groups: [Group]) -> Line {
+  proved require groups.size >= 2 and records.is_in_time_order(groups)
+
   mean = mean_time(groups)
-  span = F64(groups[groups.size - 1].time - groups[0].time)
+  span = F64(records.time_span(groups))
   level = normal.probit(groups.sum(group => group.germinated), groups.sum(group => group.failed()))
   var line = Line { origin: mean, level, slope: 0.0 }
   for _ in 0..max_steps {

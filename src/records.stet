@@ -1,4 +1,5 @@
 // Germination counts as whole numbers, and the exact decisions about them.
+part proofs/records
 
 pub const ticks_per_unit = 1000  // A time is held in thousandths, which are called ticks.
 const max_time = 20_000 * ticks_per_unit
@@ -67,6 +68,10 @@ pub fn merge(records: [Record]) -> List<Group> {
     result.any(group => group.time == time) == records.any(record => record.time == time)
   }
 
+  // Merging changes neither R3's verdict nor R4's.
+  claim (result.size >= 2) == has_two_times(records)
+  claim has_finite_fit(result) == has_overlap(records)
+
   claim never panics
 
   sorted = records.sorted_by(record => record.time)
@@ -99,7 +104,48 @@ pub fn merge(records: [Record]) -> List<Group> {
     groups.push(Group { time: record.time, tested, germinated })
   }
 
+  proof merging_keeps_overlap(records, groups)
   groups
+}
+
+pub spec fn is_in_time_order(groups: [Group]) -> Bool {
+  every i in 1..groups.size { groups[i - 1].time < groups[i].time }
+}
+
+// The greatest time minus the least, which is R5's s.
+pub fn time_span(groups: [Group]) -> Int {
+  proved require groups.size >= 2 and is_in_time_order(groups)
+
+  claim result > 0
+  claim every early in groups {
+    every late in groups { late.time - early.time <= result }
+  }
+
+  claim any early in groups {
+    any late in groups { late.time - early.time == result }
+  }
+
+  groups[groups.size - 1].time - groups[0].time
+}
+
+// R3 and R4, said of the data lines before they're merged.
+pub spec fn has_two_times(lines: [Record]) -> Bool {
+  any early in lines {
+    any late in lines { early.time < late.time }
+  }
+}
+
+pub spec fn has_overlap(lines: [Record]) -> Bool {
+  (any early in lines {
+    any late in lines {
+      early.germinated > 0 and late.germinated < late.tested and early.time < late.time
+    }
+  })
+    and any early in lines {
+      any late in lines {
+        early.germinated < early.tested and late.germinated > 0 and early.time < late.time
+      }
+    }
 }
 
 pub fn Group.failed(self) -> Int { @tested - @germinated }

@@ -1,0 +1,101 @@
+// Lemmas that carry a fact about the data lines over to their merged groups, and back.
+part of records
+
+// What P2 says of `merge`.
+spec fn is_merge_of(groups: [Group], lines: [Record]) -> Bool {
+  is_in_time_order(groups)
+    and (every time: Int {
+      tested_in_groups(groups, time) == tested_in_records(lines, time)
+    })
+    and every time: Int {
+      germinated_in_groups(groups, time) == germinated_in_records(lines, time)
+    }
+}
+
+// What a time's totals say about its lines.
+proof fn totals_of_lines(lines: [Record], time: Int) {
+  decreases lines.size
+
+  spec tested = tested_in_records(lines, time)
+  spec germinated = germinated_in_records(lines, time)
+  claim 0 <= germinated <= tested
+  claim (tested > 0) == any line in lines { line.time == time }
+  claim (germinated > 0) == any line in lines { line.time == time and line.germinated > 0 }
+  claim (germinated < tested)
+    == any line in lines { line.time == time and line.germinated < line.tested }
+
+  if lines.size > 0 { totals_of_lines(lines[..lines.size - 1], time) }
+}
+
+// A time's totals are those of its one group, or zero if it has none.
+proof fn totals_of_groups(groups: [Group], time: Int) {
+  require is_in_time_order(groups)
+  decreases groups.size
+
+  spec tested = tested_in_groups(groups, time)
+  spec germinated = germinated_in_groups(groups, time)
+  claim every group in groups {
+    if group.time == time { group.tested == tested and group.germinated == germinated }
+  }
+
+  claim (tested == 0 and germinated == 0) or any group in groups { group.time == time }
+
+  if groups.size > 0 { totals_of_groups(groups[..groups.size - 1], time) }
+}
+
+// Whether a time has a seed that germinated, or else one that failed.
+spec fn lines_have(lines: [Record], time: Int, did_germinate: Bool) -> Bool {
+  any line in lines {
+    line.time == time
+      and if did_germinate { line.germinated > 0 } else { line.germinated < line.tested }
+  }
+}
+
+spec fn groups_have(groups: [Group], time: Int, did_germinate: Bool) -> Bool {
+  any group in groups {
+    group.time == time
+      and if did_germinate { group.germinated > 0 } else { group.germinated < group.tested }
+  }
+}
+
+proof fn same_seeds_at(lines: [Record], groups: [Group], time: Time) {
+  require is_merge_of(groups, lines)
+  claim lines_have(lines, time, true) == groups_have(groups, time, true)
+  claim lines_have(lines, time, false) == groups_have(groups, time, false)
+
+  totals_of_lines(lines, time)
+  totals_of_groups(groups, time)
+}
+
+proof fn merging_keeps_overlap(lines: [Record], groups: [Group]) {
+  require is_merge_of(groups, lines)
+  claim has_overlap(lines)
+    == (germinated_precedes_failed(groups) and failed_precedes_germinated(groups))
+  claim has_two_times(lines) == (groups.size >= 2)
+
+  prove every line in lines {
+    if line.germinated > 0 { groups_have(groups, line.time, true) }
+  } by {
+    same_seeds_at(lines, groups, line.time)
+  }
+
+  prove every line in lines {
+    if line.germinated < line.tested { groups_have(groups, line.time, false) }
+  } by {
+    same_seeds_at(lines, groups, line.time)
+  }
+
+  prove every group in groups {
+    if group.germinated > 0 { lines_have(lines, group.time, true) }
+  } by {
+    same_seeds_at(lines, groups, group.time)
+  }
+
+  prove every group in groups {
+    if group.germinated < group.tested { lines_have(lines, group.time, false) }
+  } by {
+    same_seeds_at(lines, groups, group.time)
+  }
+
+  prove if groups.size >= 2 { groups[0].time < groups[1].time and has_two_times(lines) }
+}
