@@ -31,6 +31,13 @@ pub fn fit_lines(lines: [Record]) -> Fit {
   claim (fails :times) == not records.has_two_times(lines)
   claim (fails :separated) == (records.has_two_times(lines) and not records.has_overlap(lines))
 
+  // The fit depends on nothing but the merged groups, which P4 needs.
+  claim if succeeds {
+    fit(records.merge(lines)) returns same and identical(result, same)
+  }
+
+  claim if fails no_fit { fit(records.merge(lines)) fails no_fit }
+
   fit(records.merge(lines))
 }
 

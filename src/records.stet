@@ -108,6 +108,26 @@ pub fn merge(records: [Record]) -> List<Group> {
   groups
 }
 
+// P4, as far as the groups: only each time's totals matter, and not how they're split into lines.
+pub proof fn only_totals_matter(first: [Record], second: [Record]) {
+  require first.size <= max_records, second.size <= max_records
+  require every time: Int {
+    tested_in_records(first, time) == tested_in_records(second, time)
+      and germinated_in_records(first, time) == germinated_in_records(second, time)
+  }
+
+  claim merge(first) == merge(second)
+
+  totals_decide_groups(merge(first), merge(second), first)
+}
+
+pub proof fn order_does_not_matter(first: [Record], second: [Record]) {
+  require first.size <= max_records, is_permutation(first, second)
+  claim merge(first) == merge(second)
+
+  only_totals_matter(first, second)
+}
+
 pub spec fn is_in_time_order(groups: [Group]) -> Bool {
   every i in 1..groups.size { groups[i - 1].time < groups[i].time }
 }

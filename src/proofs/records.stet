@@ -99,3 +99,47 @@ proof fn merging_keeps_overlap(lines: [Record], groups: [Group]) {
 
   prove if groups.size >= 2 { groups[0].time < groups[1].time and has_two_times(lines) }
 }
+
+proof fn same_group_in_both(first: [Group], second: [Group], at: Int) {
+  require is_in_time_order(first), is_in_time_order(second), 0 <= at < first.size
+  require tested_in_groups(first, first[at].time) == tested_in_groups(second, first[at].time)
+  require germinated_in_groups(first, first[at].time)
+    == germinated_in_groups(second, first[at].time)
+  claim second.has(first[at])
+
+  totals_of_groups(first, first[at].time)
+  totals_of_groups(second, first[at].time)
+}
+
+proof fn same_groups_same_order(first: [Group], second: [Group]) {
+  require is_in_time_order(first), is_in_time_order(second)
+  require every group in first { second.has(group) }
+  require every group in second { first.has(group) }
+  decreases first.size
+  claim first == second
+
+  if first.size > 0 {
+    prove second.has(first[0]) and first.has(second[0])
+    prove every i in 1..first.size { first[0].time < first[i].time }
+    prove every i in 1..second.size { second[0].time < second[i].time }
+    prove first[0] == second[0]
+    same_groups_same_order(first[1..], second[1..])
+  } else {
+    prove if second.size > 0 { first.has(second[0]) }
+  }
+}
+
+proof fn totals_decide_groups(first: [Group], second: [Group], lines: [Record]) {
+  require is_merge_of(first, lines), is_merge_of(second, lines)
+  claim first == second
+
+  prove every i in 0..first.size { second.has(first[i]) } by {
+    same_group_in_both(first, second, i)
+  }
+
+  prove every i in 0..second.size { first.has(second[i]) } by {
+    same_group_in_both(second, first, i)
+  }
+
+  same_groups_same_order(first, second)
+}
