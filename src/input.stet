@@ -104,7 +104,7 @@ fn Parser.end_line(edit self) {
 
   claim @lines_read == old @lines_read + 1 and @ended == old @ended
 
-  @lines_read += 1
+  @lines_read = @lines_read.checked_add(1) else line_count_overflowed()
   number = @lines_read
   line = trim_blanks(@partial_line)
   if not line.is_empty() and not line.starts_with("#") {
@@ -115,6 +115,9 @@ fn Parser.end_line(edit self) {
 
   @partial_line.clear()
 }
+
+// This is the program's only panic, and it takes centuries of input to reach.
+pub fn line_count_overflowed() -> never { panic("the input has more than 2^63 lines") }
 
 // A number that's too large to hold is read as a smaller one that's still far past every limit, so
 // it's refused by `check`, and only after all three fields have passed their grammar.

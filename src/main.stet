@@ -68,15 +68,19 @@ fn run() {
 
   if lines.is_empty() { fail Failure { exit_code: 3, message: "empty" } }
 
-  fit = probit.fit_lines(lines) catch no_fit { fail Failure { exit_code: 4, message: no_fit.name } }
+  text = report.render(probit.fit_lines(lines), confidence) catch no_fit {
+    fail Failure { exit_code: 4, message: no_fit.name }
+  }
 
-  io.write_stdout(report.render(fit, confidence)) catch cause {
+  io.write_stdout(text) catch cause {
     fail Failure { exit_code: 1, message: "output {cause.unquoted()}" }
   }
 }
 
 // The list is all that the spec lets the program reach.
 fn main() -> u8 uses Env.args, Stdin, Stdout, Log {
+  claim never panics except [input.line_count_overflowed]
+
   run() catch failure {
     return io.report(failure.exit_code, "error: {system.unquoted_line(failure.message)}")
   }

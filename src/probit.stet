@@ -42,11 +42,12 @@ pub fn fit_lines(lines: [Record]) -> Fit {
 }
 
 pub fn fit(groups: [Group]) -> Fit {
-  proved require records.is_in_time_order(groups)
+  proved require records.is_in_time_order(groups) and records.is_within_seed_limit(groups)
 
   claim (fails :times) == (groups.size < 2)
   claim (fails :separated) == (groups.size >= 2 and not records.has_finite_fit(groups))
   claim if succeeds { result.degrees_of_freedom == groups.size - 2 }
+  claim never panics
 
   if groups.size < 2 { fail NoFit.times }
   if not records.has_finite_fit(groups) { fail NoFit.separated }
@@ -66,6 +67,7 @@ pub fn fit(groups: [Group]) -> Fit {
 // R5.
 fn fisher_scoring(groups: [Group]) -> Line {
   proved require groups.size >= 2 and records.is_in_time_order(groups)
+  proved require records.is_within_seed_limit(groups)
 
   mean = mean_time(groups)
   span = F64(records.time_span(groups))
@@ -112,6 +114,10 @@ fn refined(line: Line, groups: [Group]) -> Line {
 }
 
 fn mean_time(groups: [Group]) -> F64 {
+  proved require records.is_within_seed_limit(groups)
+
+  proof sum_le(groups, group => group.tested * group.time, group => 20_000_000 * group.tested)
+
   // This is at most 2·10^17, so it's exact.
   F64(groups.sum(group => group.tested * group.time)) / F64(groups.sum(group => group.tested))
 }
@@ -131,6 +137,8 @@ type Derivatives {
   weights: List<F64> = [],     // The expected curvature, which is R5's w.
   roundings: List<F64> = [],   // About how much rounding error the score can have.
 }
+  claim @scores.size == @times.size and @curvatures.size == @times.size
+  claim @weights.size == @times.size and @roundings.size == @times.size
 
 fn Derivatives.at(line: Line, groups: [Group]) -> Derivatives {
   var all = Derivatives {}

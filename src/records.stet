@@ -68,6 +68,8 @@ pub fn merge(records: [Record]) -> List<Group> {
     result.any(group => group.time == time) == records.any(record => record.time == time)
   }
 
+  claim is_within_seed_limit(result)
+
   // Merging changes neither R3's verdict nor R4's.
   claim (result.size >= 2) == has_two_times(records)
   claim has_finite_fit(result) == has_overlap(records)
@@ -90,6 +92,7 @@ pub fn merge(records: [Record]) -> List<Group> {
       groups.any(group => group.time == time) == sorted[..done].any(each => each.time == time)
     }
 
+    invariant groups.sum(group => group.tested) <= done * max_tested
     invariant if groups.last() is some(last) {
       done > 0 and last.time == sorted[done - 1].time and last.tested <= done * max_tested
     }
@@ -130,6 +133,11 @@ pub proof fn order_does_not_matter(first: [Record], second: [Record]) {
 
 pub spec fn is_in_time_order(groups: [Group]) -> Bool {
   every i in 1..groups.size { groups[i - 1].time < groups[i].time }
+}
+
+// Whether there are no more seeds than the input's limits allow, so that sums over them fit an Int.
+pub spec fn is_within_seed_limit(groups: [Group]) -> Bool {
+  groups.sum(group => group.tested) <= max_records * max_tested
 }
 
 // The greatest time minus the least, which is R5's s.

@@ -1,9 +1,13 @@
 // The six lines of output.
 import printf
 import ./fieller { Confidence }
-import ./probit { Fit }
+import ./probit { Fit, NoFit }
 
+// Fails with `nonconvergence` if a number to be printed isn't finite. No input is known to do that.
 pub fn render(fit: Fit, confidence: Confidence) -> Text {
+  claim before printf.format_double(number, _, _) { number.is_finite() }
+  claim if fails no_fit { no_fit is :nonconvergence }
+
   interval = fieller.interval(fit, confidence)
   trend = match interval {
     :bounded(_, _) => if fit.line.slope < 0.0 { "falling" } else { "rising" }
@@ -30,7 +34,9 @@ pub fn render(fit: Fit, confidence: Confidence) -> Text {
 
 // This uses printf because F64.to_fixed rounds a tie away from zero, and the spec wants it even.
 fn fixed(number: F64, decimals: Size) -> Text {
-  require number.is_finite()
+  claim succeeds == number.is_finite()
+
+  if not number.is_finite() { fail NoFit.nonconvergence }
 
   digits = printf.format_double(number.abs(), 'f', decimals)
   is_zero = digits.bytes.all(byte => byte is '0' | '.')

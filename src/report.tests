@@ -19,3 +19,22 @@ test "symmetric data have their half-life exactly in the middle, so a tie is see
     records.merge([records.check(0, 100, germinated), records.check(125, 100, 100 - germinated)])
   expect render(probit.fit(groups), :ninety_five).contains("\nhalf-life 0.062\n")
 }
+
+test "a fit that would print a number that isn't finite counts as not converged" {
+  var fit = probit.fit_lines([records.check(0, 100, 90), records.check(10_000, 100, 10)])
+  expect render(fit, :ninety_five) succeeds
+
+  bad = each(F64.nan(), F64.infinity())
+  match each(0..8) {
+    0 => fit.line.level = bad
+    1 => fit.line.slope = bad
+    2 => fit.line.origin = bad
+    3 => fit.covariance.level = bad
+    4 => fit.covariance.cross = bad
+    5 => fit.covariance.slope = bad
+    6 => fit.covariance.slope = -1.0
+    else => fit.deviance = bad
+  }
+
+  expect render(fit, :ninety_five) fails :nonconvergence
+}
