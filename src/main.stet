@@ -5,12 +5,17 @@ import ./fieller { Confidence }
 import ./grammar
 import ./input
 import ./probit
+import ./records
 import ./report
 
 // `message` follows "error: " on standard error.
 type Failure { exit_code: u8, message: Text }
 
 fn parse_arguments(arguments: [Text]) -> Confidence? {
+  claim (result == :ninety) == (arguments == ["--conf", "90"])
+  claim (result == :ninety_five) == (arguments == [] or arguments == ["--conf", "95"])
+  claim (result == :ninety_nine) == (arguments == ["--conf", "99"])
+
   match arguments {
     [] => :ninety_five
     ["--conf", percent] => Confidence.all.first_where(confidence => confidence.percent == percent)
@@ -52,7 +57,69 @@ fn read_records() -> input.Records {
   parser.finish()
 }
 
+spec fn error_word(problem: input.Problem) -> [u8] {
+  match problem {
+    :toomany => "toomany"
+    :malformed => "malformed"
+    :range => "range"
+    :count => "count"
+  }
+}
+
 fn run() {
+  // Input is read once, unless the arguments are wrong.
+  claim (fails Failure { exit_code: 2, message: "usage" }) == (parse_arguments returned none)
+  claim before read_records {
+    parse_arguments returned some(_) and read_records never called
+  }
+
+  claim parse_arguments returned none or read_records called
+  claim never uses Stdin except [read_records]
+
+  // Each of the spec's errors is given exactly when the lines that were read call for it.
+  claim every read_records failed e {
+    match e {
+      input.BadLine(bad) => fails Failure { exit_code: 3, message }
+        and message.bytes == error_word(bad.problem) + " line " + signed_decimal(bad.number)
+      io.Error(_) => fails Failure { exit_code: 1, .. }
+    }
+  }
+
+  claim every read_records returned lines {
+    (fails Failure { exit_code: 3, message: "empty" }) == lines.is_empty()
+      and (fails Failure { exit_code: 4, message: "times" })
+        == (not lines.is_empty() and not records.has_two_times(lines))
+      and (fails Failure { exit_code: 4, message: "separated" })
+        == (records.has_two_times(lines) and not records.has_overlap(lines))
+  }
+
+  // With a finite fit, all that's left to go wrong is the scoring or the output.
+  claim every read_records returned lines {
+    not records.has_overlap(lines)
+      or succeeds
+      or (fails Failure { exit_code: 4, message: "nonconvergence" })
+      or (fails Failure { exit_code: 1, .. })
+  }
+
+  // All that's printed is one report, on those lines and at the confidence that was asked for.
+  claim before probit.fit_lines(fitted) {
+    any read_records returned lines { fitted == lines }
+  }
+
+  claim before report.render(fit, confidence) {
+    parse_arguments returned some(confidence)
+      and any probit.fit_lines returned found { identical(found, fit) }
+  }
+
+  claim before io.write_stdout(bytes) {
+    io.write_stdout never called and any report.render returned text { bytes == text.bytes }
+  }
+
+  claim succeeds == (io.write_stdout returned _)
+  claim if fails failure {
+    failure.exit_code != 0 and (failure.exit_code == 1 or io.write_stdout never called)
+  }
+
   confidence = parse_arguments(Env.args().map(argument => "{argument}"))
     else fail Failure { exit_code: 2, message: "usage" }
 
@@ -80,6 +147,13 @@ fn run() {
 // The list is all that the spec lets the program reach.
 fn main() -> u8 uses Env.args, Stdin, Stdout, Log {
   claim never panics except [input.line_count_overflowed]
+
+  // A run ends with the whole report or with one error, and never both.
+  claim (result == 0) == (io.write_stdout returned _)
+  claim io.report.calls.size == if result == 0 { 0 } else { 1 }
+  claim every run failed failure { result == failure.exit_code }
+  claim never uses Stdout except [io.write_stdout]
+  claim never uses Log except [io.report]
 
   run() catch failure {
     return io.report(failure.exit_code, "error: {system.unquoted_line(failure.message)}")
