@@ -28,6 +28,62 @@ test "an ordinary lot, with uneven times and samples" {
   expect (found.mean_time - 19_051.25 / 215.0).abs() <= 1e-12
 }
 
+type Seeds = Int where 1 <= it <= 5_000_000_000
+data Counts { germinated: Seeds, failed: Seeds }
+
+fn Counts.row(self, time: Int) -> (Int, Int, Int) { (time, @germinated + @failed, @germinated) }
+
+fn Counts.ln_likelihood(self, eta: F64) -> F64 {
+  F64(@germinated) * normal.ln_cdf(eta) + F64(@failed) * normal.ln_cdf(-eta)
+}
+
+// The score over the weight.
+fn Counts.step(self, eta: F64) -> F64 {
+  (F64(@germinated) / normal.density_over_cdf(-eta) - F64(@failed) / normal.density_over_cdf(eta))
+    / F64(@germinated + @failed)
+}
+
+// A plain model of R5 for two times, where each η takes its own step and only the halving is
+// shared. Returns whether it comes to a step that 40 halvings can't save.
+fn does_r5_overshoot(first: Counts, second: Counts) -> Bool {
+  start = normal.probit(first.germinated + second.germinated, first.failed + second.failed)
+  var u = start, v = start
+  for _ in 0..100 {
+    current = first.ln_likelihood(u) + second.ln_likelihood(v)
+    lowest = current - 1e-12 * (1.0 + current.abs())
+    var du = first.step(u), dv = second.step(v), halvings = 0
+    while not (first.ln_likelihood(u + du) + second.ln_likelihood(v + dv) >= lowest) {
+      if halvings == 40 { return true }
+      du /= 2.0
+      dv /= 2.0
+      halvings += 1
+    }
+
+    u += du
+    v += dv
+  }
+
+  false
+}
+
+test "with two times, the line goes through both probits, and the deviance isn't negative" (
+  first: Counts,
+  second: Counts,
+) {
+  rows = [first.row(0), second.row(1000)]
+  if does_r5_overshoot(first, second) {
+    expect fit_rows(rows) fails :nonconvergence
+    return
+  }
+
+  found = fit_rows(rows)
+  a = normal.probit(first.germinated, first.failed)
+  b = normal.probit(second.germinated, second.failed) - a
+  expect (found.line.at(0.0) - a).abs() <= 1e-8 * found.covariance.at(0.0).sqrt()
+  expect (found.line.slope - b).abs() <= 1e-8 * found.covariance.slope.sqrt()
+  expect 0.0 <= found.deviance <= 1e-4
+}
+
 test "one seed far out in the wrong tail" {
   found = fit_rows([(0, 1000, 990), (1000, 1000, 10), (10_000, 1, 1)])
   expect_maximum(found, 1.2018322072803, 0.0520101384052839, -2.3355439945615, 0.0724467697802538)
@@ -46,6 +102,33 @@ test "scoring that keeps overshooting doesn't converge" {
     (1000, 1_000_000, 0),
     (20_000_000, 1, 1),
   ]) fails :nonconvergence
+}
+
+// In exact arithmetic too, the first step overshoots, and the second is far too long.
+test "a step that 40 halvings can't save doesn't converge, even with just two times" {
+  expect fit_rows([(0, 19_128, 1), (1000, 6, 5)]) fails :nonconvergence
+  expect fit_rows([(0, 12, 1), (1000, 271, 270)]) fails :nonconvergence
+}
+
+// These close in slowly, so the count also depends on R5's starting line and on its 1e-10.
+test "scoring may stop at step 100, and not at step 101" {
+  last_step = fit_rows([(2000, 10, 10), (10_000, 50, 0), (21_000, 5, 2)])
+  expect_maximum(
+    last_step,
+    0.30009200934182,
+    0.48002964865828,
+    -0.13510964432564,
+    0.053421797184986,
+  )
+  expect fit_rows([(10_000, 5, 0), (19_000, 100, 100), (29_000, 10, 0)]) fails :nonconvergence
+}
+
+test "a step may lower the log likelihood by 1e-12 of one more than its size" {
+  // From the maximum, -ln 4, a rise in level of d costs 2d²/π. So d may be up to 1.936e-6.
+  groups = [Group { time: 0, tested: 2, germinated: 1 }]
+  line = Line { origin: 0.0, level: 0.0, slope: 0.0 }
+  expect accepted_fraction(line, Line { ..line, level: 1.93e-6 }, groups) == 1.0
+  expect accepted_fraction(line, Line { ..line, level: 1.94e-6 }, groups) == 0.5
 }
 
 test "a step is halved at most 40 times" {
@@ -71,6 +154,18 @@ test "a decline in a tiny part of the time span converges" {
   expect_maximum(steep, -7526773.6385958, 2545063.45233278, 1438.60780603585, 486.443306216158)
 }
 
+// In exact arithmetic, R5 needs 116 steps here. See the first question in NOTES.md.
+test "a steep, slow fit stops once its steps are only rounding error" {
+  found = fit_rows([
+    (2, 100, 1),
+    (437, 100_000_000, 50_000_001),
+    (439, 100_000_000, 1),
+    (1439, 100, 51),
+    (16_754_331, 1, 0),
+  ])
+  expect_maximum(found, 227.18330793749465, 0.047352258454078, -520.5260497062962, 0.10818614588596)
+}
+
 test "a slight slope that only a tight cluster determines converges" {
   found = fit_rows([(0, 1_000_000, 500_000), (1, 1_000_000, 499_999), (20_000_000, 10, 0)])
   expect_maximum(found, 0.0, 0.0012533141373155, -0.00250662827463363, 1.77245385090653)
@@ -91,4 +186,17 @@ test "a poor fit to billions of seeds is as accurate as R6 asks" {
     -0.5026178207081708,
     1.6130542969152e-5,
   )
+}
+
+test "an intercept or a slope that's just outside R6's accuracy is corrected" {
+  groups = [
+    Group { time: 0, tested: 100, germinated: 90 },
+    Group { time: 10, tested: 100, germinated: 50 },
+    Group { time: 20, tested: 100, germinated: 10 },
+  ]
+  (a, sa, b, sb) = (1.2815515655446, 0.148930340114497, -0.12815515655446, 0.0120874102916015)
+  (a_error, b_error) = each((1.01e-8, 0.0), (-1.01e-8, 0.0), (0.0, 1.01e-8), (0.0, -1.01e-8))
+  line = refined(Line { origin: 0.0, level: a + a_error * sa, slope: b + b_error * sb }, groups)
+  expect (line.at(0.0) - a).abs() <= 1e-8 * sa
+  expect (line.slope - b).abs() <= 1e-8 * sb
 }
