@@ -1,3 +1,4 @@
+import ./normal
 import ./regression { Covariance, Line }
 
 // A fit about time 10, whose slope has a standard error of 1.
@@ -59,4 +60,48 @@ test "a slope on the edge of significance counts as just short of it, about the 
 
 test "a slope just past the edge is significant" {
   expect interval(fit_of(1.0, Confidence.ninety.z * (1.0 + 6e-10)), :ninety) is :bounded(_, _)
+}
+
+test "the bounds keep their digits just past the edge, on either side of the origin" {
+  // With P near 0, one root is near that of 2Q·u + R, and the other is far away.
+  z = Confidence.ninety.z
+  a = each(3.0, -3.0)
+  b = z * (1.0 + 6e-10) * each(1.0, -1.0)
+  :bounded(low, high) = interval(fit_of(a, b), :ninety) else panic("the set should be bounded")
+  linear_root = -(a * a - z * z) / (2.0 * a * b)
+  expected = 10.0 + linear_root - (b * b - z * z) * linear_root * linear_root / (2.0 * a * b)
+  expect (if a * b > 0.0 { high } else { low }).is_near(expected, 1e-12)
+}
+
+test "a set that leaves out no time is all, even where its two roots meet" {
+  z = Confidence.ninety_five.z
+  expect interval(fit_of(z, 0.0), :ninety_five) is :all
+  expect interval(fit_of(z * (1.0 + 1e-12), 0.0), :ninety_five) is :outside(_, _)
+}
+
+// The factors are powers of two, so nothing rounds differently.
+test "the edges of R9 and R10 don't depend on the unit of time" {
+  z = Confidence.ninety_five.z
+  slope = each(0.99e-6, 1.01e-6, z * (1.0 - 6e-10), z, z * (1.0 + 4e-10), z * (1.0 + 6e-10))
+  factor = each(1024.0, 1.0 / 1024.0)
+  fit = fit_of(3.0, slope)
+  rescaled = Fit {
+    ..fit,
+    line: fit.line.rescaled(factor),
+    covariance: fit.covariance.rescaled(factor),
+    mean_time: fit.mean_time / factor,
+  }
+
+  expect half_life(rescaled) == half_life(fit).map(time => time / factor)
+  expect interval(rescaled, :ninety_five) == match interval(fit, :ninety_five) {
+    :bounded(low, high) => :bounded(low / factor, high / factor)
+    :outside(low, high) => :outside(low / factor, high / factor)
+    :all => :all
+  }
+}
+
+test "each z leaves its confidence between the two tails" {
+  confidence = each(Confidence.all)
+  percent = confidence.percent.to_float() else panic("it should be a number")
+  expect (200.0 * normal.cdf(-confidence.z) / (100.0 - percent)).is_near(1.0, 1e-14)
 }

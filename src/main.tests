@@ -100,6 +100,7 @@ test "too many lines" with scenarios {
 test "any other command line is a usage error" with scenarios {
   arguments = each(
     "--conf",
+    "--CONF 95",
     "--conf 095",
     "--conf=95",
     "--conf 95 x",

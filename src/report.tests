@@ -38,3 +38,12 @@ test "a fit that would print a number that isn't finite counts as not converged"
 
   expect render(fit, :ninety_five) fails :nonconvergence
 }
+
+test "the trend follows the slope's sign, even where the slope prints as zero" {
+  (late, trend) = each((499_970, "falling"), (500_030, "rising"))
+  lines = List.filled(5000, records.check(0, 1_000_000, 500_000))
+    + List.filled(5000, records.check(20_000_000, 1_000_000, late))
+  printed = render(probit.fit_lines(lines), :ninety_five)
+  expect printed.starts_with("trend {trend}\n")
+  expect printed.contains("\nslope 0.00000000 se ")
+}
