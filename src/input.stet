@@ -63,9 +63,7 @@ pub fn Parser.feed(edit self, chunk: [u8]) {
 
     @partial_line.extend(rest[..end])
     if @partial_line.ends_with("\r") { _ = @partial_line.pop() }
-    prove @partial_line == without_cr(line)
     @end_line() catch bad {
-      prove grammar.is_refused_as(ended, bad)
       prove every more: [u8] { grammar.is_refused_as(text + more, bad) } by {
         first_bad_line_decides(ended, rest[end + 1..] + more, bad)
       }
@@ -87,7 +85,6 @@ pub fn Parser.finish(take self) -> Records {
   claim if succeeds { grammar.is_read_as((old self).text(), result) }
   claim if fails bad { grammar.is_refused_as((old self).text(), bad) }
 
-  proof unfinished_line(@ended, @partial_line)
   @end_line()
   @records
 }

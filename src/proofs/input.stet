@@ -5,36 +5,9 @@ spec fn is_whole_lines(text: [u8]) -> Bool { text.size == 0 or text[text.size - 
 
 spec fn without_cr(line: [u8]) -> [u8] { line.strip_suffix("\r") else line }
 
-proof fn lines_join(first: [u8], second: [u8]) {
-  require is_whole_lines(first)
-  decreases first.size
-  claim (first + second).line_list() == first.line_list() + second.line_list()
-
-  if first.size > 0 {
-    end = first.find_or_end('\n')
-    prove end < first.size
-    prove (first + second).find_or_end('\n') == end
-    prove (first + second)[end + 1..] == first[end + 1..] + second
-    lines_join(first[end + 1..], second)
-  }
-}
-
 proof fn one_more_line(text: [u8], line: [u8]) {
   require is_whole_lines(text), not line.has('\n')
   claim (text + line + ['\n']).line_list() == text.line_list() + [without_cr(line)]
-
-  prove (line + ['\n']).find_or_end('\n') == line.size
-  prove (line + ['\n']).line_list() == [without_cr(line)]
-
-  lines_join(text, line + ['\n'])
-}
-
-proof fn unfinished_line(text: [u8], line: [u8]) {
-  require is_whole_lines(text), not line.has('\n')
-  claim (text + line).line_list()
-    == if line.size == 0 { text.line_list() } else { text.line_list() + [line] }
-
-  lines_join(text, line)
 }
 
 proof fn later_lines_change_nothing(lines: [[u8]], later: [[u8]]) {
@@ -50,6 +23,5 @@ proof fn first_bad_line_decides(text: [u8], more: [u8], bad: BadLine) {
   require is_whole_lines(text), grammar.is_refused_as(text, bad)
   claim grammar.is_refused_as(text + more, bad)
 
-  lines_join(text, more)
   later_lines_change_nothing(text.line_list(), more.line_list())
 }

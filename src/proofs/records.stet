@@ -12,21 +12,6 @@ spec fn is_merge_of(groups: [Group], lines: [Record]) -> Bool {
     }
 }
 
-// What a time's totals say about its lines.
-proof fn totals_of_lines(lines: [Record], time: Int) {
-  decreases lines.size
-
-  spec tested = tested_in_records(lines, time)
-  spec germinated = germinated_in_records(lines, time)
-  claim 0 <= germinated <= tested
-  claim (tested > 0) == any line in lines { line.time == time }
-  claim (germinated > 0) == any line in lines { line.time == time and line.germinated > 0 }
-  claim (germinated < tested)
-    == any line in lines { line.time == time and line.germinated < line.tested }
-
-  if lines.size > 0 { totals_of_lines(lines[..lines.size - 1], time) }
-}
-
 // A time's totals are those of its one group, or zero if it has none.
 proof fn totals_of_groups(groups: [Group], time: Int) {
   require is_in_time_order(groups)
@@ -63,7 +48,6 @@ proof fn same_seeds_at(lines: [Record], groups: [Group], time: Time) {
   claim lines_have(lines, time, true) == groups_have(groups, time, true)
   claim lines_have(lines, time, false) == groups_have(groups, time, false)
 
-  totals_of_lines(lines, time)
   totals_of_groups(groups, time)
 }
 
@@ -96,8 +80,6 @@ proof fn merging_keeps_overlap(lines: [Record], groups: [Group]) {
   } by {
     same_seeds_at(lines, groups, group.time)
   }
-
-  prove if groups.size >= 2 { groups[0].time < groups[1].time and has_two_times(lines) }
 }
 
 proof fn same_group_in_both(first: [Group], second: [Group], at: Int) {
@@ -119,13 +101,8 @@ proof fn same_groups_same_order(first: [Group], second: [Group]) {
   claim first == second
 
   if first.size > 0 {
-    prove second.has(first[0]) and first.has(second[0])
     prove every i in 1..first.size { first[0].time < first[i].time }
-    prove every i in 1..second.size { second[0].time < second[i].time }
-    prove first[0] == second[0]
     same_groups_same_order(first[1..], second[1..])
-  } else {
-    prove if second.size > 0 { first.has(second[0]) }
   }
 }
 
@@ -133,10 +110,12 @@ proof fn totals_decide_groups(first: [Group], second: [Group], lines: [Record]) 
   require is_merge_of(first, lines), is_merge_of(second, lines)
   claim first == second
 
+  // Each list has all of the other's groups, and both are in order.
   prove every i in 0..first.size { second.has(first[i]) } by {
     same_group_in_both(first, second, i)
   }
 
+  // The other direction is the same argument.
   prove every i in 0..second.size { first.has(second[i]) } by {
     same_group_in_both(second, first, i)
   }
