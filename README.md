@@ -17,23 +17,44 @@ with Fieller bounds. It reads lines of `time,tested,germinated` from standard in
 was decided where the spec is silent.
 
 ## What's proved
-These are claims in src/records.stet, about whole numbers.
-- A time, a number tested and a number germinated are accepted, unchanged, exactly when they're
-  within the limits (P3). Reading them from text is only tested.
-- Merging up to 10,000 records keeps each time's totals of tested and germinated, and gives exactly
-  the input's times, in strictly increasing order (P2).
+**Reading** (src/input.stet, against the spec's grammar as src/grammar.stet states it)
+- An input is accepted exactly when the spec allows it, and each data line gets the values that it
+  spells, however the input arrives in pieces. That covers line ends, skipped lines, the limits (P3)
+  and the 10,000 data lines.
+- Otherwise the error has the number of the first bad line, and the spec's word for it.
+
+**Merging, and whether there's a fit** (src/records.stet, src/probit.stet)
+- Merging keeps each time's totals of tested and germinated, and gives exactly the input's times, in
+  strictly increasing order (P2). The fit is always given its times in that order.
 - The test for a finite fit says yes exactly when some germinated seed is earlier than a failed one,
   and some failed seed is earlier than a germinated one (P1).
+- Shuffling or splitting the data lines, within the limit of 10,000, leaves the merged totals
+  unchanged, and the fit depends on nothing else (P4). That the printed text is then the same is
+  only tested.
+
+**The command** (src/main.stet)
+- The error is `empty`, `times` or `separated` exactly when the lines that were read call for it.
+  Those errors, a bad line and `usage` have the spec's exit codes, and `usage` reads no input.
+- Data that have a finite fit end in a report, in `nonconvergence` or in a failed write. Which data
+  converge is only tested.
+- A run either writes one report and exits with 0, or reports one error and doesn't exit with 0.
+  After an error, standard output is empty, unless it was that write that failed. The report is made
+  from the fit of the lines that were read, at the confidence that the arguments name.
+- The program doesn't panic, unless its input has more than 2^63 lines. Running out of memory isn't
+  covered, and nor is how long a run takes.
 
 The compiler also checks that the program reaches only its arguments and the standard streams.
 
-## What's only tested
-- Parsing, the error messages and exit codes, and how the command joins the proved parts together.
-- All floating-point work: the normal distribution, the fit, the interval and rounding.
-  test/reference.py compares the built program with the spec's method in 60-digit arithmetic, on
-  ordinary and extreme lots.
-- Shuffling or splitting lines changes nothing (P4), swapping germinated with failed mirrors the fit
-  (P5), and bounds hold the half-life (P6), all on generated lots.
-- The largest input, very long lines and streams that fail, in test/limits.sh.
+## What's checked on every run
+That each number of the report is finite. If one isn't, the error is `nonconvergence`. No input is
+known to cause that, but it isn't proved that none does.
 
-That each printed number is finite is checked on every run.
+## What's only tested
+- The value of every floating-point number: the normal distribution, the fit, the interval and
+  rounding. So is the report's layout. test/reference.py compares the built program's whole report
+  with the spec's method in 60-digit arithmetic, on 500 ordinary and extreme lots. It needs only
+  Python's standard library. Other tests pin the limits and tolerances of R5 to R12.
+- Swapping germinated with failed mirrors the fit (P5), and bounds hold the half-life (P6), on
+  generated lots.
+- Fetching the arguments, and putting `error: ` and the message on standard error.
+- The largest input, very long lines and streams that fail, in test/limits.sh.
