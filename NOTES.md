@@ -4,15 +4,15 @@
 - **Is R5's stop meant in exact arithmetic?** When the decline takes a tiny part of the time span
   (0, 0.001 and 0.002, with one more time at 20000), the slope in x is near 10^7, and rounding alone
   keeps a step above 1e-10. In exact arithmetic those fits converge, so they do here: a step counts
-  as zero once the gradient is smaller than its own rounding error. That can come some
-  steps early, so a rare lot that exact arithmetic would give up on at step 100 gets its true fit.
+  as zero once the gradient is smaller than its own rounding error. That can come some steps early,
+  so a rare lot that exact arithmetic would give up on at step 100 gets its true fit.
 - **Which wins when R5 and R6 disagree?** With some 10^9 seeds and a poor fit, R5 stops more than
   1e-8 standard errors from the maximum, which R6 forbids. R5 still decides whether the fit
   converges. If its answer is more than half of R6's limit away, one Newton step corrects it.
 - **Should `nonconvergence` be so easy to meet?** R5 overshoots forever on some data that do have a
   maximum, such as `0,100,100`, `1,100,0` and `10,1,1`, where one seed lies far off the line. It
-  can even fail on two times, which a line fits exactly, such as
-  `0,12,1` and `1,271,270`. The program follows R5 and fails there. Newton's method would fit them.
+  can even fail on two times, which a line fits exactly, such as `0,12,1` and `1,271,270`. The
+  program follows R5 and fails there. Newton's method would fit them.
 
 ## Rules that must always hold
 1. No seed is lost or counted twice, and the order or splitting of my lines never changes the

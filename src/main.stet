@@ -101,6 +101,9 @@ fn run() {
       or (fails Failure { exit_code: 1, .. })
   }
 
+  claim (fails Failure { exit_code: 1, .. })
+    == ((read_records failed io.Error(_)) or (io.write_stdout failed _))
+
   // All that's printed is one report, on those lines and at the confidence that was asked for.
   claim before probit.fit_lines(fitted) {
     any read_records returned lines { fitted == lines }
