@@ -1,3 +1,5 @@
+import tasks
+
 fn parse(text: [u8]) -> List<Record> {
   var parser = Parser.new()
   parser.feed(text)
@@ -99,4 +101,20 @@ test "damaged input is read or refused, and never panics" (position: u8, byte: u
   var text = copy "# lot\r\n 10.25 ,100,\t50\n".bytes
   text[Int(position) % text.size] = byte
   _ = parse(text) catch bad { expect 1 <= bad.number <= 3 }
+}
+
+// Reads `before`, 8 MB of `filler` and `after`, with only 1 MB of memory.
+fn parse_stretched(before: [u8], filler: u8, after: [u8]) -> List<Record> {
+  tasks.isolated(limits: tasks.Limits { memory: 1 << 20 }, () => {
+    chunk = List.filled(1 << 16, filler)
+    var parser = Parser.new()
+    parser.feed(before)
+    for _ in 0..128 { parser.feed(chunk) }
+    parser.feed(after)
+    parser.finish()
+  })
+}
+
+test "a comment may be larger than memory" {
+  expect parse_stretched("#", 'x', "\n1,2,1") == [Record { time: 1000, tested: 2, germinated: 1 }]
 }
