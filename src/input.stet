@@ -1,6 +1,7 @@
 // Turns the bytes of the input into records.
 part proofs/input
 
+import cost
 import ./grammar
 import ./records { Record, max_records, ticks_per_unit }
 
@@ -50,6 +51,9 @@ pub fn Parser.feed(edit self, chunk: [u8]) {
   claim if fails bad {
     every more: [u8] { grammar.is_refused_as((old self).text() + chunk + more, bad) }
   }
+
+  // However long a line is, it takes no more memory than the records do.
+  claim cost.memory() <= 1_000_000
 
   spec text = @text() + chunk
   var rest = chunk

@@ -103,13 +103,13 @@ test "damaged input is read or refused, and never panics" (position: u8, byte: u
   _ = parse(text) catch bad { expect 1 <= bad.number <= 3 }
 }
 
-// Reads `before`, 8 MB of `filler` and `after`, with only 1 MB of memory.
+// Reads `before`, 256 KB of `filler` and `after`, with only 64 KB of memory.
 fn parse_stretched(before: [u8], filler: u8, after: [u8]) -> List<Record> {
-  tasks.isolated(limits: tasks.Limits { memory: 1 << 20 }, () => {
-    chunk = List.filled(1 << 16, filler)
+  tasks.isolated(limits: tasks.Limits { memory: 64 << 10 }, () => {
+    chunk = List.filled(4096, filler)
     var parser = Parser.new()
     parser.feed(before)
-    for _ in 0..128 { parser.feed(chunk) }
+    for _ in 0..64 { parser.feed(chunk) }
     parser.feed(after)
     parser.finish()
   })
@@ -117,4 +117,18 @@ fn parse_stretched(before: [u8], filler: u8, after: [u8]) -> List<Record> {
 
 test "a comment may be larger than memory" {
   expect parse_stretched("#", 'x', "\n1,2,1") == [Record { time: 1000, tested: 2, germinated: 1 }]
+}
+
+// Past a few bytes, the length of a run makes no difference to what the spec makes of a line.
+test "a run of any byte, anywhere in a line, may be larger than memory" {
+  line = " 1.5 ,20, 3\r\n".bytes
+  at = each(0..=line.size)
+  filler: u8 = each(' ', '\t', '0', '9', '.', ',', '#', '\r', 'x')
+  (before, after) = (line[..at], line[at..])
+  expected = parse(concat([before, List.filled(30, filler), after])) catch bad {
+    expect parse_stretched(before, filler, after) fails BadLine(found) and found == bad
+    return
+  }
+
+  expect parse_stretched(before, filler, after) == expected
 }
