@@ -2,6 +2,7 @@
 part proofs/input
 
 import cost
+import ./field { Field }
 import ./grammar
 import ./records { Record, max_records, ticks_per_unit }
 
@@ -134,9 +135,9 @@ fn parse_record(line: [u8]) -> Record {
   (second, some(third)) = rest.cut(',') else fail Problem.malformed
   prove if third.has(',') { not grammar.is_number(grammar.trimmed(third)) }
   prove if not third.has(',') { line.parts(',') == [first, second, third] }
-  time = parse_ticks(trim_blanks(first)) else fail Problem.malformed
-  tested = parse_count(trim_blanks(second)) else fail Problem.malformed
-  germinated = parse_count(trim_blanks(third)) else fail Problem.malformed
+  time = field_of(first).ticks() else fail Problem.malformed
+  tested = field_of(second).count() else fail Problem.malformed
+  germinated = field_of(third).count() else fail Problem.malformed
   records.check(time, tested, germinated) catch invalid {
     match invalid {
       :range => fail Problem.range
@@ -151,35 +152,15 @@ fn trim_blanks(text: [u8]) -> [u8] {
   text.trim_chars(blank)
 }
 
-fn parse_count(field: [u8]) -> Int? {
-  // The value is exact up to the limit, and a value past the limit stays past it.
-  claim (result is not none) == grammar.is_number(field)
-  claim if result is some(count) {
-    min(count, 1_000_001) == min(value_of_digits(field, 10), 1_000_001)
+fn field_of(text: [u8]) -> Field {
+  claim result.text == text
+
+  var field = Field.new()
+  for done, byte in text {
+    invariant field.text == text[..done]
+
+    field.add(byte)
   }
 
-  field.parse_size_clamped()
-}
-
-fn parse_ticks(field: [u8]) -> Int? {
-  // The value is exact up to the limit, and a value past the limit stays past it.
-  claim (result is not none) == grammar.is_time(field)
-  claim if result is some(ticks) {
-    min(ticks, 20_000_001) == min(grammar.thousandths(field), 20_000_001)
-  }
-
-  (whole, decimals) = field.cut('.')
-  units: Int = try whole.parse_size_clamped()
-  fraction = if decimals is some(digits) { try parse_thousandths(digits) } else { 0 }
-  units.saturating_mul(ticks_per_unit).saturating_add(fraction)
-}
-
-fn parse_thousandths(digits: [u8]) -> Int? {
-  value = try digits.parse_digits_max(10, 999)
-  match digits.size {
-    1 => value * 100
-    2 => value * 10
-    3 => value
-    else => none
-  }
+  field
 }
