@@ -25,6 +25,7 @@
 5. I'm never given bounds that my data don't support, and bounds always hold the half-life
    (R10 to R12, P6).
 6. A run prints either the whole report or one line of error, and never both.
+7. No line is too long to read: memory use grows only with the number of data lines.
 
 ## Other rules that a user would notice
 - A carriage return counts as a line end only just before a line feed. Anywhere else in a data line
@@ -36,4 +37,3 @@
   `output`, followed by the reason, and the exit code is 1.
 - If a number of the report came out infinite or not a number, the error would be `nonconvergence`.
   No input is known to do that.
-- The current line is held in memory, so memory use grows with the longest line.

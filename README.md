@@ -22,6 +22,8 @@ was decided where the spec is silent.
   spells, however the input arrives in pieces. That covers line ends, skipped lines, the limits (P3)
   and the 10,000 data lines.
 - Otherwise the error has the number of the first bad line, and the spec's word for it.
+- The parser takes at most 100 bytes of memory for a data line, however long it is, and none for any
+  other line. That leaves out the buffer that input is read into.
 
 **Merging, and whether there's a fit** (src/records.stet, src/probit.stet)
 - Merging keeps each time's totals of tested and germinated, and gives exactly the input's times, in
