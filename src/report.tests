@@ -1,3 +1,5 @@
+import sim
+import tasks
 import ./records
 
 test "a tie in the stored value goes to the even digit" {
@@ -20,9 +22,9 @@ test "symmetric data have their half-life exactly in the middle, so a tie is see
   expect render(probit.fit(groups), :ninety_five).contains("\nhalf-life 0.062\n")
 }
 
-test "a fit that would print a number that isn't finite counts as not converged" {
+test "a number that isn't finite is a bug, which is neither printed nor blamed on the data" {
   var fit = probit.fit_lines([records.check(0, 100, 90), records.check(10_000, 100, 10)])
-  expect render(fit, :ninety_five) succeeds
+  expect render(fit, :ninety_five).starts_with("trend falling\n")
 
   bad = each(F64.nan(), F64.infinity())
   match each(0..8) {
@@ -36,7 +38,8 @@ test "a fit that would print a number that isn't finite counts as not converged"
     else => fit.deviance = bad
   }
 
-  expect render(fit, :ninety_five) fails :nonconvergence
+  sim.allow_panics(1)
+  expect tasks.isolated(() => render(fit, :ninety_five)) fails tasks.StopReport(_)
 }
 
 test "the trend follows the slope's sign, even where the slope prints as zero" {
