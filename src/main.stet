@@ -101,6 +101,8 @@ fn run() {
       or (fails Failure { exit_code: 1, .. })
   }
 
+  claim (fails Failure { exit_code: 4, message: "nonconvergence" })
+    == (probit.fit_lines failed :nonconvergence)
   claim (fails Failure { exit_code: 1, .. })
     == ((read_records failed io.Error(_)) or (io.write_stdout failed _))
 
