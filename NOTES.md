@@ -35,5 +35,3 @@
 - `--help` and `--conf=95` are `usage` errors.
 - If standard input can't be read, or standard output can't be written, the error is `input` or
   `output`, followed by the reason, and the exit code is 1.
-- If a number of the report came out infinite or not a number, the error would be `nonconvergence`.
-  No input is known to do that.

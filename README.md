@@ -37,19 +37,19 @@ was decided where the spec is silent.
 **The command** (src/main.stet)
 - The error is `empty`, `times` or `separated` exactly when the lines that were read call for it.
   Those errors, a bad line and `usage` have the spec's exit codes, and `usage` reads no input.
-- Data that have a finite fit end in a report, in `nonconvergence` or in a failed write. Which data
-  converge is only tested.
+- Data that have a finite fit end in a report, in `nonconvergence` or in a failed write. The error is
+  `nonconvergence` exactly when the fit gives up. Which data converge is only tested.
 - A run either writes one report and exits with 0, or reports one error and doesn't exit with 0.
   After an error, standard output is empty, unless it was that write that failed. The report is made
   from the fit of the lines that were read, at the confidence that the arguments name.
-- The program doesn't panic, unless its input has more than 2^63 lines. Running out of memory isn't
-  covered, and nor is how long a run takes.
+- The program doesn't panic, unless its input has more than 2^63 lines or the check below fails.
+  Running out of memory isn't covered, and nor is how long a run takes.
 
 The compiler also checks that the program reaches only its arguments and the standard streams.
 
 ## What's checked on every run
-That each number of the report is finite. If one isn't, the error is `nonconvergence`. No input is
-known to cause that, but it isn't proved that none does.
+That each number of the report is finite. If one isn't, that's a bug: the program panics, with exit
+code 101, and prints no report. No input is known to cause that, but it isn't proved that none does.
 
 ## What's only tested
 - The value of every floating-point number: the normal distribution, the fit, the interval and

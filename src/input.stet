@@ -133,5 +133,5 @@ fn Parser.end_line(edit self) {
   @line = Line.new()
 }
 
-// This is the program's only panic, and it takes centuries of input to reach.
+// This takes centuries of input to reach.
 pub fn line_count_overflowed() -> never { panic("the input has more than 2^63 lines") }

@@ -140,18 +140,16 @@ fn run() {
 
   if lines.is_empty() { fail Failure { exit_code: 3, message: "empty" } }
 
-  text = report.render(probit.fit_lines(lines), confidence) catch no_fit {
-    fail Failure { exit_code: 4, message: no_fit.name }
-  }
+  fit = probit.fit_lines(lines) catch no_fit { fail Failure { exit_code: 4, message: no_fit.name } }
 
-  io.write_stdout(text) catch cause {
+  io.write_stdout(report.render(fit, confidence)) catch cause {
     fail Failure { exit_code: 1, message: "output {cause.unquoted()}" }
   }
 }
 
 // The list is all that the spec lets the program reach.
 fn main() -> u8 uses Env.args, Stdin, Stdout, Log {
-  claim never panics except [input.line_count_overflowed]
+  claim never panics except [input.line_count_overflowed, report.number_is_not_finite]
 
   // A run ends with the whole report or with one error, and never both.
   claim (result == 0) == (io.write_stdout returned _)

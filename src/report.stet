@@ -1,12 +1,10 @@
 // The six lines of output.
 import printf
 import ./fieller { Confidence }
-import ./probit { Fit, NoFit }
+import ./probit { Fit }
 
-// Fails with `nonconvergence` if a number to be printed isn't finite. No input is known to do that.
 pub fn render(fit: Fit, confidence: Confidence) -> Text {
   claim before printf.format_double(number, _, _) { number.is_finite() }
-  claim if fails no_fit { no_fit is :nonconvergence }
 
   interval = fieller.interval(fit, confidence)
   trend = match interval {
@@ -34,11 +32,12 @@ pub fn render(fit: Fit, confidence: Confidence) -> Text {
 
 // This uses printf because F64.to_fixed rounds a tie away from zero, and the spec wants it even.
 fn fixed(number: F64, decimals: Size) -> Text {
-  claim succeeds == number.is_finite()
-
-  if not number.is_finite() { fail NoFit.nonconvergence }
+  if not number.is_finite() { number_is_not_finite() }
 
   digits = printf.format_double(number.abs(), 'f', decimals)
   is_zero = digits.bytes.all(byte => byte is '0' | '.')
   if number < 0.0 and not is_zero { "-{digits}" } else { digits }
 }
+
+// A fit that has converged has only finite numbers, so it takes a bug to get here.
+pub fn number_is_not_finite() -> never { panic("a number of the report isn't finite") }
