@@ -41,7 +41,8 @@ was decided where the spec is silent.
   `nonconvergence` exactly when the fit gives up. Which data converge is only tested.
 - A run either writes one report and exits with 0, or reports one error and doesn't exit with 0.
   After an error, standard output is empty, unless it was that write that failed. The report is made
-  from the fit of the lines that were read, at the confidence that the arguments name.
+  from the fit of the lines that were read, at the confidence that the arguments name. Its trend is
+  `none` exactly when the interval that was worked out isn't bounded.
 - The program doesn't panic, unless its input has more than 2^63 lines or the check below fails.
   Running out of memory isn't covered, and nor is how long a run takes.
 
@@ -58,5 +59,5 @@ code 101, and prints no report. No input is known to cause that, but it isn't pr
   Python's standard library. Other tests pin the limits and tolerances of R5 to R12.
 - Swapping germinated with failed mirrors the fit (P5), and bounds hold the half-life (P6), on
   generated lots.
-- Fetching the arguments, and putting `error: ` and the message on standard error.
+- That an error's message reaches standard error unchanged, through the library's escaping.
 - The largest input, very long lines and streams that fail, in test/limits.sh.

@@ -67,6 +67,11 @@ spec fn error_word(problem: input.Problem) -> [u8] {
 }
 
 fn run() {
+  // The arguments that are parsed are all those of the command line.
+  claim before parse_arguments(arguments) {
+    any Env.args returned given { arguments == given.map(argument => "{argument}") }
+  }
+
   // Input is read once, unless the arguments are wrong.
   claim (fails Failure { exit_code: 2, message: "usage" }) == (parse_arguments returned none)
   claim before read_records {
@@ -154,7 +159,16 @@ fn main() -> u8 uses Env.args, Stdin, Stdout, Log {
   // A run ends with the whole report or with one error, and never both.
   claim (result == 0) == (io.write_stdout returned _)
   claim io.report.calls.size == if result == 0 { 0 } else { 1 }
+  claim run.calls.size == 1
   claim every run failed failure { result == failure.exit_code }
+  claim before io.report(_, line) {
+    any run failed failure {
+      line.bytes == "error: " + system.unquoted_line(failure.message).bytes
+    }
+  }
+
+  claim never uses Stdin except [run]
+  claim never uses Stdout except [run]
   claim never uses Stdout except [io.write_stdout]
   claim never uses Log except [io.report]
 

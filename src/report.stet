@@ -3,8 +3,18 @@ import printf
 import ./fieller { Confidence }
 import ./probit { Fit }
 
+spec fn is_bounded() -> Bool { fieller.interval returned :bounded(_, _) }
+
 pub fn render(fit: Fit, confidence: Confidence) -> Text {
   claim before printf.format_double(number, _, _) { number.is_finite() }
+
+  // The half-life and the interval are those of this fit, at this confidence.
+  claim before fieller.half_life(used) { identical(used, fit) }
+  claim before fieller.interval(used, level) { identical(used, fit) and level == confidence }
+
+  // No trend is reported unless the half-life is bounded (R11, R12).
+  claim result.starts_with("trend none\n") == not is_bounded()
+  claim result.starts_with("trend falling\n") == (is_bounded() and fit.line.slope < 0.0)
 
   interval = fieller.interval(fit, confidence)
   trend = match interval {
