@@ -79,12 +79,17 @@ fn fisher_scoring(groups: [Group]) -> Line {
     fraction = accepted_fraction(line, step, groups) else fail NoFit.nonconvergence
     line = line.plus(step, fraction)
 
-    // These are the step's two components in the spec's x.
-    is_small = step.at(mean).abs() <= step_tolerance and (step.slope * span).abs() <= step_tolerance
-    if fraction == 1.0 and (is_small or derivatives.is_gradient_zero(step.origin)) { return line }
+    step_in_x = step.about(mean).rescaled(span)
+    if is_last_step(step_in_x, fraction, derivatives.is_gradient_zero(step.origin)) { return line }
   }
 
   fail NoFit.nonconvergence
+}
+
+// R5's stop. The step is in the spec's x, and `fraction` of it was applied.
+fn is_last_step(step: Line, fraction: F64, is_only_rounding: Bool) -> Bool {
+  is_small = step.level.abs() <= step_tolerance and step.slope.abs() <= step_tolerance
+  fraction == 1.0 and (is_small or is_only_rounding)
 }
 
 // The first of 1, 1/2, 1/4 and so on at which the step doesn't lower the likelihood. A step that

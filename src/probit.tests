@@ -98,6 +98,13 @@ test "too few times are reported before separation" {
 test "scoring that keeps overshooting doesn't converge" {
   expect fit_rows([(0, 100, 100), (1000, 100, 0), (10_000, 1, 1)]) fails :nonconvergence
   expect fit_rows([
+    (0, 100, 98),
+    (10_000, 100, 80),
+    (20_000, 100, 40),
+    (30_000, 100, 5),
+    (200_000, 100, 1),
+  ]) fails :nonconvergence
+  expect fit_rows([
     (0, 1_000_000, 1_000_000),
     (1000, 1_000_000, 0),
     (20_000_000, 1, 1),
@@ -121,6 +128,17 @@ test "scoring may stop at step 100, and not at step 101" {
     0.053421797184986,
   )
   expect fit_rows([(10_000, 5, 0), (19_000, 100, 100), (29_000, 10, 0)]) fails :nonconvergence
+}
+
+test "scoring stops only on an unhalved step that's small in both components" {
+  edge = each(1e-10, -1e-10)
+  small = Line { origin: 0.0, level: edge, slope: edge }
+  expect is_last_step(small, 1.0, is_only_rounding: false)
+  expect not is_last_step(small, 0.5, is_only_rounding: each(false, true))
+
+  large = each(Line { ..small, level: 1.01 * edge }, Line { ..small, slope: 1.01 * edge })
+  expect not is_last_step(large, 1.0, is_only_rounding: false)
+  expect is_last_step(large, 1.0, is_only_rounding: true)
 }
 
 test "a step may lower the log likelihood by 1e-12 of one more than its size" {
