@@ -68,7 +68,6 @@ pub fn Parser.feed(edit self, chunk: [u8]) {
 
     @add(byte) catch bad {
       prove every more: [u8] { grammar.is_refused_as(before + chunk + more, bad) } by {
-        prove before + chunk[..done] + [byte] + (chunk[done + 1..] + more) == before + chunk + more
         first_bad_line_decides(before + chunk[..done] + [byte], chunk[done + 1..] + more, bad)
       }
 
@@ -89,7 +88,6 @@ fn Parser.add(edit self, byte: u8) {
   if byte == '\n' {
     spec ended = @ended + @partial_line() + ['\n']
     proof one_more_line(@ended, @partial_line())
-    prove without_cr(@partial_line()) == @line.text
     @end_line()
     @ended = proof_only(ended)
   } else {

@@ -44,14 +44,9 @@ proof fn trimming_one_more(text: [u8], byte: u8) {
   }
 
   if byte is not ' ' | '\t' and has_trailing_blank(text) {
+    // The blank is now inside the number.
     prove after.size >= 2 and after[after.size - 2] == text[text.size - 1]
-    inner_blank_is_invalid(after, after.size - 2)
   }
-}
-
-proof fn inner_blank_is_invalid(number: [u8], at: Int) {
-  require 0 <= at < number.size, number[at] is ' ' | '\t'
-  claim stage_of(number) is :invalid
 }
 
 proof fn cutting_one_more(text: [u8], separator: u8, byte: u8) {

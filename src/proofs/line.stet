@@ -51,9 +51,6 @@ proof fn three_parts(first: [u8], second: [u8], third: [u8]) {
 
   spec parts = (first + [','] + second + [','] + third).parts(',')
   claim if third.has(',') { parts.size > 3 } else { parts == [first, second, third] }
-
-  parts_join(first, ',', second)
-  parts_join(first + [','] + second, ',', third)
 }
 
 // With too few parts, the last field is empty, and with too many it has a comma.
@@ -77,14 +74,8 @@ proof fn fields_are_the_parts(line: Line) {
   if line.place is :germinated {
     trimming_stops_at_commas(time, [','] + tested + [','], germinated)
     trimming_one_end(germinated)
-    prove grammar.trimmed(line.text)
-      == time.trim_start_chars(blanks) + [','] + tested + [','] + germinated.trim_end_chars(blanks)
     three_parts(time.trim_start_chars(blanks), tested, germinated.trim_end_chars(blanks))
   } else if line.place is :tested {
     trimming_stops_at_commas(time, [','], tested)
-    trimming_one_end(tested)
-    parts_join(time.trim_start_chars(blanks), ',', tested.trim_end_chars(blanks))
-  } else {
-    parts_one(grammar.trimmed(time), ',')
   }
 }
