@@ -17,7 +17,8 @@ with Fieller bounds. It reads lines of `time,tested,germinated` from standard in
 was decided where the spec is silent.
 
 ## What's proved
-**Reading** (src/input.stet, against the spec's grammar as src/grammar.stet states it)
+**Reading** (src/input.stet, src/line.stet and src/field.stet, against the spec's grammar as
+src/grammar.stet states it)
 - An input is accepted exactly when the spec allows it, and each data line gets the values that it
   spells, however the input arrives in pieces. That covers line ends, skipped lines, the limits (P3)
   and the 10,000 data lines.
