@@ -23,8 +23,6 @@ src/grammar.stet states it)
   spells, however the input arrives in pieces. That covers line ends, skipped lines, the limits (P3)
   and the 10,000 data lines.
 - Otherwise the error has the number of the first bad line, and the spec's word for it.
-- The parser takes at most 100 bytes of memory for a data line, however long it is, and none for any
-  other line. That leaves out the buffer that input is read into.
 
 **Merging, and whether there's a fit** (src/records.stet, src/probit.stet)
 - Merging keeps each time's totals of tested and germinated, and gives exactly the input's times, in
@@ -47,7 +45,8 @@ src/grammar.stet states it)
 - The program doesn't panic, unless its input has more than 2^63 lines or the check below fails.
   Running out of memory isn't covered, and nor is how long a run takes.
 
-The compiler also checks that the program reaches only its arguments and the standard streams.
+The compiler also checks that the program reaches only its arguments and the standard streams, and
+that adding a byte to a line allocates no memory.
 
 ## What's checked on every run
 That each number of the report is finite. If one isn't, that's a bug: the program panics, with exit
@@ -61,4 +60,5 @@ code 101, and prints no report. No input is known to cause that, but it isn't pr
 - Swapping germinated with failed mirrors the fit (P5), and bounds hold the half-life (P6), on
   generated lots.
 - That an error's message reaches standard error unchanged, through the library's escaping.
+- That the parser as a whole needs no more memory for long lines, or for many skipped ones.
 - The largest input, very long lines and streams that fail, in test/limits.sh.

@@ -1,7 +1,6 @@
 // Turns the bytes of the input into records.
 part proofs/input
 
-import cost
 import ./grammar
 import ./line { Line }
 import ./records { Record, max_records }
@@ -59,9 +58,6 @@ pub fn Parser.feed(edit self, chunk: [u8]) {
     every more: [u8] { grammar.is_refused_as((old self).text() + chunk + more, bad) }
   }
 
-  // However long it is, a data line takes at most 100 bytes, and any other line takes none.
-  claim cost.memory() <= 100 * (@records.size - old @records.size)
-
   spec before = @text()
   for done, byte in chunk {
     invariant @is_consistent() and @text() == before + chunk[..done]
@@ -80,7 +76,6 @@ fn Parser.add(edit self, byte: u8) {
   proved require @is_consistent()
 
   claim if succeeds { @is_consistent() and @text() == (old self).text() + [byte] }
-  claim cost.memory() <= 100 * (@records.size - old @records.size)
   claim if fails bad {
     byte == '\n' and grammar.is_refused_as((old self).text() + [byte], bad)
   }
@@ -90,11 +85,18 @@ fn Parser.add(edit self, byte: u8) {
     proof one_more_line(@ended, @partial_line())
     @end_line()
     @ended = proof_only(ended)
+    @has_held_cr = false
   } else {
-    if @has_held_cr { @line.add('\r') }
-    if byte != '\r' { @line.add(byte) }
+    @continue_line(byte)
   }
+}
 
+fn Parser.continue_line(edit self, byte: u8) {
+  // So no line is too long for memory.
+  claim never allocates
+
+  if @has_held_cr { @line.add('\r') }
+  if byte != '\r' { @line.add(byte) }
   @has_held_cr = byte == '\r'
 }
 

@@ -119,6 +119,10 @@ test "a comment may be larger than memory" {
   expect parse_stretched("#", 'x', "\n1,2,1") == [Record { time: 1000, tested: 2, germinated: 1 }]
 }
 
+test "skipped lines take no memory" {
+  expect parse_stretched("", '\n', "1,2,1") == [Record { time: 1000, tested: 2, germinated: 1 }]
+}
+
 // Past a few bytes, the length of a run makes no difference to what the spec makes of a line.
 test "a run of any byte, anywhere in a line, may be larger than memory" {
   line = " 1.5 ,20, 3\r\n".bytes
