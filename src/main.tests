@@ -78,9 +78,98 @@ test "data that bound nothing" with scenarios {
   expect_report("", "0,40,20\n10,40,30\n20,40,20\n", expected)
 }
 
+test "a late survivor gets its fit, with a large deviance" with scenarios {
+  expected = """
+    trend falling
+    intercept 0.818523 se 0.115132
+    slope -0.04105122 se 0.00601866
+    deviance 145.042 df 3
+    half-life 19.939
+    interval bounded 16.797 23.839
+    """
+  expect_report("", "0,100,98\n10,100,80\n20,100,40\n30,100,5\n200,100,1\n", expected)
+}
+
+test "a late failure in a rising lot, from split and shuffled lines" with scenarios {
+  expected = """
+    trend rising
+    intercept -0.818523 se 0.115132
+    slope 0.04105122 se 0.00601866
+    deviance 145.042 df 3
+    half-life 19.939
+    interval bounded 17.288 23.110
+    """
+  expect_report(
+    "--conf 90",
+    "200,100,99\n30,100,95\n20,60,35\n10,100,20\n0,100,2\n20.0,40,25\n",
+    expected,
+  )
+}
+
+test "two times with unequal samples are fitted exactly" with scenarios {
+  expected = """
+    trend rising
+    intercept -1.382994 se 0.520410
+    slope 0.04062183 se 0.00618482
+    deviance 0.000 df 0
+    half-life 34.046
+    interval bounded 1.559 53.171
+    """
+  expect_report("--conf 99", "0,12,1\n100,271,270\n", expected)
+}
+
+test "two times are fitted exactly, even where one has nearly all the seeds" with scenarios {
+  expected = """
+    trend rising
+    intercept -3.879762 se 0.243237
+    slope 0.04847183 se 0.00655726
+    deviance 0.000 df 0
+    half-life 80.042
+    interval bounded 63.910 106.197
+    """
+  expect_report("", "0,19128,1\n100,6,5\n", expected)
+}
+
+test "a survivor long after a sudden decline" with scenarios {
+  expected = """
+    trend falling
+    intercept 0.384901 se 0.128764
+    slope -0.00656477 se 0.00180875
+    deviance 229.762 df 1
+    half-life 58.631
+    interval bounded 29.259 94.550
+    """
+  expect_report("", "0,100,100\n100,100,0\n1000,1,1\n", expected)
+}
+
+test "a lot that germinates only at its middle time" with scenarios {
+  expected = """
+    trend falling
+    intercept 2.771972 se 0.841066
+    slope -0.08293749 se 0.04089767
+    deviance 81.709 df 1
+    half-life 33.422
+    interval bounded 26.442 414.326
+    """
+  expect_report("", "10,5,0\n19,100,100\n29,10,0\n", expected)
+}
+
+test "one survivor at the last possible time outweighs two million seeds" with scenarios {
+  expected = """
+    trend none
+    intercept 0.001027 se 0.001253
+    slope -0.00199197 se 0.00177245
+    deviance 2771007.567 df 1
+    half-life 0.516
+    interval all
+    """
+  expect_report("", "0,1000000,1000000\n1,1000000,0\n20000,1,1\n", expected)
+}
+
 test "each failure has its word and its exit code" with scenarios {
   (arguments, text, exit_code, message) = each(
     ("", "0,10,10\n10,10,5\n20,10,0\n", 4, "separated"),
+    ("", "0,100,100\n10,100,100\n20,100,40\n30,100,0\n200,100,0\n", 4, "separated"),
     ("", "5,10,10\n5.000,10,3\n", 4, "times"),
     ("", "# nothing yet\n\n", 3, "empty"),
     ("", "0,10,9\n10,10\n20,10,11\n", 3, "malformed line 2"),
