@@ -1,4 +1,5 @@
 // The expected numbers come from following the spec in 60-digit arithmetic.
+import random
 
 // Each row is a time in ticks, tested and germinated.
 fn fit_rows(rows: [(Int, Int, Int)]) -> Fit {
@@ -33,55 +34,103 @@ data Counts { germinated: Seeds, failed: Seeds }
 
 fn Counts.row(self, time: Int) -> (Int, Int, Int) { (time, @germinated + @failed, @germinated) }
 
-fn Counts.ln_likelihood(self, eta: F64) -> F64 {
-  F64(@germinated) * normal.ln_cdf(eta) + F64(@failed) * normal.ln_cdf(-eta)
-}
-
-// The score over the weight.
-fn Counts.step(self, eta: F64) -> F64 {
-  (F64(@germinated) / normal.density_over_cdf(-eta) - F64(@failed) / normal.density_over_cdf(eta))
-    / F64(@germinated + @failed)
-}
-
-// A plain model of R5 for two times, where each η takes its own step and only the halving is
-// shared. Returns whether it comes to a step that 40 halvings can't save.
-fn does_r5_overshoot(first: Counts, second: Counts) -> Bool {
-  start = normal.probit(first.germinated + second.germinated, first.failed + second.failed)
-  var u = start, v = start
-  for _ in 0..100 {
-    current = first.ln_likelihood(u) + second.ln_likelihood(v)
-    lowest = current - 1e-12 * (1.0 + current.abs())
-    var du = first.step(u), dv = second.step(v), halvings = 0
-    while not (first.ln_likelihood(u + du) + second.ln_likelihood(v + dv) >= lowest) {
-      if halvings == 40 { return true }
-      du /= 2.0
-      dv /= 2.0
-      halvings += 1
-    }
-
-    u += du
-    v += dv
-  }
-
-  false
-}
-
 test "with two times, the line goes through both probits, and the deviance isn't negative" (
   first: Counts,
   second: Counts,
 ) {
-  rows = [first.row(0), second.row(1000)]
-  if does_r5_overshoot(first, second) {
-    expect fit_rows(rows) fails :nonconvergence
-    return
-  }
-
-  found = fit_rows(rows)
+  found = fit_rows([first.row(0), second.row(1000)])
   a = normal.probit(first.germinated, first.failed)
   b = normal.probit(second.germinated, second.failed) - a
   expect (found.line.at(0.0) - a).abs() <= 1e-8 * found.covariance.at(0.0).sqrt()
   expect (found.line.slope - b).abs() <= 1e-8 * found.covariance.slope.sqrt()
   expect 0.0 <= found.deviance <= 1e-4
+}
+
+// From 1 to `most`, with each order of magnitude as likely as the next.
+fn any_magnitude(edit rng: random.Rng, most: Int) -> Int {
+  F64(most).pow(rng.float()).round().to_int() else panic("it should be at most `most`")
+}
+
+// Times that crowd around one time or lie far from it, with counts that follow no line. Most lots
+// are separated but for a few stray seeds, which is where a maximum is hardest to find.
+fn hard_lot(edit rng: random.Rng) -> List<Group> {
+  center = [0, 20_000_000, rng.below(20_000_001)][rng.below(3)]
+  var times: List<Int> = [center]
+  for _ in 0..=rng.below(7) {
+    distance = any_magnitude(edit rng, [3, 20_000_000][rng.below(2)])
+    time = [center - distance, center + distance, 20_000_000 * rng.below(2)][rng.below(3)]
+    if 0 <= time <= 20_000_000 { times.push_unique(time) }
+  }
+
+  most = 5_000_000_000 / times.size
+  is_falling = rng.below(2) == 0
+  var groups = List<Group>()
+  for time in times.sorted() {
+    usual = [1, most, any_magnitude(edit rng, most)][rng.below(3)]
+    strays = [0, 0, 1, any_magnitude(edit rng, most)][rng.below(4)]
+    is_early = (time < center) != (rng.below(6) == 0)
+    germinated = if is_early == is_falling { usual } else { strays }
+    groups.push(Group { time, tested: usual + strays, germinated })
+  }
+
+  groups
+}
+
+// Where a falling function crosses zero, or the nearer end if that's beyond `guess` ± `reach`.
+fn bisect(guess: F64, reach: F64, halvings: Int, falling: fn(F64) -> F64) -> F64 {
+  var middle = guess, move = reach
+  for _ in 0..halvings {
+    move /= 2.0
+    middle += if falling(middle) > 0.0 { move } else { -move }
+  }
+
+  middle
+}
+
+// The derivative of R5's sum, as each η rises by `direction` of its time.
+fn likelihood_derivative(line: Line, groups: [Group], direction: fn(F64) -> F64) -> F64 {
+  math.sum_of(groups, group => {
+    eta = line.at(F64(group.time))
+    score = F64(group.germinated) * normal.density_over_cdf(eta)
+      - F64(group.failed()) * normal.density_over_cdf(-eta)
+    score * direction(F64(group.time))
+  })
+}
+
+// A slow model, which bisects for the slope, and at each slope for the level. The likelihood is
+// concave, so if the maximum is beyond the reach, the answer is at its edge, too far off for R6.
+fn maximum_near(found: Fit, groups: [Group]) -> Line {
+  // In ticks, the origin is a whole or half number, which the change of unit has rounded.
+  guess = Line { ..found.line.rescaled(0.001), origin: (2000.0 * found.line.origin).round() / 2.0 }
+  slope = bisect(guess.slope, 1e-7 * found.covariance.slope.sqrt() / 1000.0, 20, tried => {
+    line = with_best_level(Line { ..guess, slope: tried }, groups)
+    likelihood_derivative(line, groups, time => time - line.origin)
+  })
+
+  with_best_level(Line { ..guess, slope }, groups).rescaled(1000.0)
+}
+
+fn with_best_level(line: Line, groups: [Group]) -> Line {
+  level = bisect(line.level, 1.0, 55, tried => {
+    likelihood_derivative(Line { ..line, level: tried }, groups, _ => 1.0)
+  })
+
+  Line { ..line, level }
+}
+
+test "a hard lot gets its most likely line if it has one, and otherwise no line" (seed: u32) {
+  var rng = random.new(seed)
+  for _ in 0..10 {
+    groups = hard_lot(edit rng)
+    if records.has_finite_fit(groups) {
+      found = fit(groups)
+      best = maximum_near(found, groups)
+      expect (found.line.at(0.0) - best.at(0.0)).abs() <= 1e-8 * found.covariance.at(0.0).sqrt()
+      expect (found.line.slope - best.slope).abs() <= 1e-8 * found.covariance.slope.sqrt()
+    } else {
+      expect fit(groups) fails :times | :separated
+    }
+  }
 }
 
 test "one seed far out in the wrong tail" {

@@ -8,7 +8,6 @@ import math
 import os
 import random
 import re
-import statistics
 import subprocess
 import sys
 from collections import Counter
@@ -33,7 +32,7 @@ LAYOUT = re.sub(
 )
 
 # The lots have to reach each of these, or else agreeing on them would show little.
-OUTCOMES = {"times", "separated", "nonconvergence", "falling", "rising", "outside", "all", "flat"}
+OUTCOMES = {"times", "separated", "falling", "rising", "outside", "all", "flat"}
 
 
 def density(x):
@@ -61,15 +60,6 @@ def normal(eta):
         return log(ratio / ROOT_TAU) - eta * eta / 2, 1 / ratio
     cdf = 1 - density(eta) * tail(eta)
     return log(cdf), density(eta) / cdf
-
-
-def probit(chance):
-    """Φ⁻¹, by Newton's method from its value in doubles."""
-    x = Decimal(statistics.NormalDist().inv_cdf(float(chance)))
-    for _ in range(3):
-        ln_cdf, ratio = normal(x)
-        x -= (ln_cdf - log(chance)) / ratio
-    return x
 
 
 def check_normal():
@@ -109,26 +99,19 @@ def fit(rows):
         vaa, vab, vbb = i2 / det, -i1 / det, i0 / det
         return vaa * u0 + vab * u1, vab * u0 + vbb * u1, (vaa, vab, vbb)
 
-    a, b = probit(Decimal(sum(y for t, n, y in rows)) / total), Decimal(0)
-    for _ in range(100):
-        try:
-            da, db, _ = solve(a, b)
-        except ArithmeticError:  # The information is singular.
-            return "nonconvergence"
-        before, halvings = likelihood(a, b), 0
-        while likelihood(a + da, b + db) < before - Decimal("1e-12") * (1 + abs(before)):
-            if halvings == 40:
-                return "nonconvergence"
-            da, db, halvings = da / 2, db / 2, halvings + 1
-        a, b = a + da, b + db
-        if halvings == 0 and max(abs(da), abs(db)) <= 1e-10:
-            break
-    else:
-        return "nonconvergence"
-
-    for _ in range(3):  # Newton's method, from where R5 stops to the true maximum.
+    # The likelihood is strictly concave, so the one place where its gradient vanishes is the maximum.
+    a = b = Decimal(0)
+    for _ in range(1000):
         da, db, _ = solve(a, b, observed=True)
+        if max(abs(da), abs(db)) <= 1e-30:
+            break
+        lowest = likelihood(a, b) - Decimal("1e-50")
+        while likelihood(a + da, b + db) < lowest:
+            da, db = da / 2, db / 2
         a, b = a + da, b + db
+    else:
+        raise AssertionError(f"the reference found no maximum for {rows}")
+
     vaa, vab, vbb = solve(a, b)[2]
     saturated = sum(k * log(Decimal(k) / n) for t, n, y in rows for k in (y, n - y) if k)
     return a, b, vaa, vab, vbb, m, s, 2 * (saturated - likelihood(a, b))
@@ -186,6 +169,15 @@ def lot(seed):
     return rows, rng.choice(list(Z))
 
 
+def late_survivor_lot(seed):
+    """An ordinary decline, and then one or two seeds that germinate long after it."""
+    rng = random.Random(seed)
+    n, gap = rng.choice([25, 100, 400, 10**6, 10**9]), rng.choice([1, 1000, 10_000, 365_250])
+    rows = [(i * gap, n, round(n * math.erfc((1.2 * i - rng.gauss(2, 0.3)) / 2**0.5) / 2)) for i in range(4)]
+    late = rng.choice([rng.randint(5, 50) * gap, 20_000_000])
+    return rows + [(late, rng.choice([2, n]), rng.randint(1, 2))], rng.choice(list(Z))
+
+
 def data_lines(rows):
     for t, n, y in rows:
         while n > 0:
@@ -203,9 +195,9 @@ def outcome(expected):
     return "flat" if expected[expected.index("half-life") + 1] == "none" else expected[expected.index("interval") + 1]
 
 
-def compare(seed):
+def compare(draw, seed):
     """Returns the expected outcome, and whether the program agrees."""
-    rows, percent = lot(seed)
+    rows, percent = draw(seed)
     expected = report(rows, Z[percent])
     command = [os.environ["PROGRAM"], "--conf", str(percent)]
     lines = list(data_lines(rows))
@@ -222,14 +214,16 @@ def compare(seed):
         )
     if not agrees:
         shown = expected if isinstance(expected, str) else [w if isinstance(w, str) else float(w[0]) for w in expected]
-        print(f"seed {seed}: {rows}\n  expected {shown}\n  got {run.stdout + run.stderr!r}", flush=True)
+        print(f"{draw.__name__}({seed}): {rows}\n  expected {shown}\n  got {run.stdout + run.stderr!r}", flush=True)
     return outcome(expected), agrees
 
 
 if __name__ == "__main__":
     check_normal()
+    count = int(sys.argv[1]) if len(sys.argv) > 1 else 500
+    cases = [(lot, seed) for seed in range(count)] + [(late_survivor_lot, seed) for seed in range(count // 5)]
     with Pool() as pool:
-        results = pool.map(compare, range(int(sys.argv[1]) if len(sys.argv) > 1 else 500), 10)
+        results = pool.starmap(compare, cases, 10)
     reached = Counter(word for word, _ in results)
     print(dict(reached))
     assert all(agrees for _, agrees in results), "the program disagrees with the reference"
