@@ -13,8 +13,11 @@ with Fieller bounds. It reads lines of `time,tested,germinated` from standard in
     interval bounded 8.646 11.354
 
 `--conf` is 90, 95 (the default) or 99. When the data can't bound the half-life, the interval is
-`outside L U` or `all`. SPEC.md has the format, the method and the errors, and NOTES.md has what
+`outside L U` or `all`. SPEC.md has the format, the model and the errors, and NOTES.md has what
 was decided where the spec is silent.
+
+The maximum is found by Newton's method, however poor the fit, so look at the deviance. The error
+`nonconvergence` is only a last resort, and any input that gets it shows a bug.
 
 ## What's proved
 **Reading** (src/input.stet, src/line.stet and src/field.stet, against the spec's grammar as
@@ -37,7 +40,7 @@ src/grammar.stet states it)
 - The error is `empty`, `times` or `separated` exactly when the lines that were read call for it.
   Those errors, a bad line and `usage` have the spec's exit codes, and `usage` reads no input.
 - Data that have a finite fit end in a report, in `nonconvergence` or in a failed write. The error is
-  `nonconvergence` exactly when the fit gives up. Which data converge is only tested.
+  `nonconvergence` exactly when the search gives up. That it never does is only tested.
 - A run either writes one report and exits with 0, or reports one error and doesn't exit with 0.
   After an error, standard output is empty, unless it was that write that failed. The report is made
   from the fit of the lines that were read, at the confidence that the arguments name. Its trend is
@@ -55,8 +58,10 @@ code 101, and prints no report. No input is known to cause that, but it isn't pr
 ## What's only tested
 - The value of every floating-point number: the normal distribution, the fit, the interval and
   rounding. So is the report's layout. test/reference.py compares the built program's whole report
-  with the spec's method in 60-digit arithmetic, on 500 ordinary and extreme lots. It needs only
-  Python's standard library. Other tests pin the limits and tolerances of R5 to R12.
+  with that of the true maximum in 60-digit arithmetic, on 600 ordinary and extreme lots. It needs
+  only Python's standard library. Other tests pin the tolerances of R5 to R12.
+- That every lot with a finite fit gets it, to R6's accuracy. Generated lots with stray seeds, very
+  unequal samples and tight clusters of times are compared with a maximum found by bisection.
 - Swapping germinated with failed mirrors the fit (P5), and bounds hold the half-life (P6), on
   generated lots.
 - That an error's message reaches standard error unchanged, through the library's escaping.

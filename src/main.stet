@@ -98,7 +98,7 @@ fn run() {
         == (records.has_two_times(lines) and not records.has_overlap(lines))
   }
 
-  // With a finite fit, all that's left to go wrong is the scoring or the output.
+  // With a finite fit, all that's left to go wrong is the search or the output.
   claim every read_records returned lines {
     not records.has_overlap(lines)
       or succeeds

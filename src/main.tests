@@ -177,7 +177,6 @@ test "each failure has its word and its exit code" with scenarios {
     ("", "0,10,9\n20000.001,10,5\n", 3, "range line 2"),
     ("--conf 80", "", 2, "usage"),
     ("", "", 3, "empty"),
-    ("", "0,100,100\n1,100,0\n10,1,1\n", 4, "nonconvergence"),
   )
   expect_error(arguments, text, exit_code, message)
 }

@@ -4,11 +4,12 @@ import ./normal
 import ./records { Group, Record, ticks_per_unit }
 import ./regression { Covariance, Line }
 
-const max_steps = 100
-const max_halvings = 40
-const step_tolerance = 1e-10
+// These only make sure that the search ends. The hardest lots known take 75 steps, or 14 halvings.
+const max_steps = 1000
+const max_halvings = 100
+
+const step_tolerance = 1e-5  // In η, which rounding can move by 4e-7 far from a tight cluster.
 const likelihood_tolerance = 1e-12
-const max_error = 0.5e-8  // In standard errors. It's half of what R6 allows, to leave a margin.
 
 // The cases are named as the spec's error words.
 pub type NoFit = times | separated | nonconvergence
@@ -52,7 +53,7 @@ pub fn fit(groups: [Group]) -> Fit {
   if groups.size < 2 { fail NoFit.times }
   if not records.has_finite_fit(groups) { fail NoFit.separated }
 
-  line = refined(fisher_scoring(groups), groups)
+  line = most_likely_line(groups)
   covariance = Derivatives.at(line, groups).covariance()
   unit = F64(ticks_per_unit)
   Fit {
@@ -64,32 +65,31 @@ pub fn fit(groups: [Group]) -> Fit {
   }
 }
 
-// R5.
-fn fisher_scoring(groups: [Group]) -> Line {
-  proved require groups.size >= 2 and records.is_in_time_order(groups)
+// R5, by Newton's method from the best flat line. The log likelihood is concave, so only its
+// maximum has a step of zero.
+fn most_likely_line(groups: [Group], step_limit: Int = max_steps) -> Line {
   proved require records.is_within_seed_limit(groups)
 
-  mean = mean_time(groups)
-  span = F64(records.time_span(groups))
   level = normal.probit(groups.sum(group => group.germinated), groups.sum(group => group.failed()))
-  var line = Line { origin: mean, level, slope: 0.0 }
-  for _ in 0..max_steps {
-    derivatives = Derivatives.at(line, groups)
-    step = derivatives.covariance().step(derivatives.times, derivatives.scores)
+  var line = Line { origin: 0.0, level, slope: 0.0 }, was_short = false
+  for _ in 0..step_limit {
+    step = Derivatives.at(line, groups).newton_step()
     fraction = accepted_fraction(line, step, groups) else fail NoFit.nonconvergence
     line = line.plus(step, fraction)
 
-    step_in_x = step.about(mean).rescaled(span)
-    if is_last_step(step_in_x, fraction, derivatives.is_gradient_zero(step.origin)) { return line }
+    // A short step squares the error, so two in a row leave only rounding.
+    is_short = fraction == 1.0 and is_short_step(step, groups)
+    if is_short and was_short { return line }
+    was_short = is_short
   }
 
   fail NoFit.nonconvergence
 }
 
-// R5's stop. The step is in the spec's x, and `fraction` of it was applied.
-fn is_last_step(step: Line, fraction: F64, is_only_rounding: Bool) -> Bool {
-  is_small = step.level.abs() <= step_tolerance and step.slope.abs() <= step_tolerance
-  fraction == 1.0 and (is_small or is_only_rounding)
+// Whether the step barely moves η at any time. Being small in standard errors wouldn't do: a time
+// deep in a tail can hold each step to a tiny part of one, while the maximum is still far away.
+fn is_short_step(step: Line, groups: [Group]) -> Bool {
+  groups.all(group => step.at(F64(group.time)).abs() <= step_tolerance)
 }
 
 // The first of 1, 1/2, 1/4 and so on at which the step doesn't lower the likelihood. A step that
@@ -104,18 +104,6 @@ fn accepted_fraction(line: Line, step: Line, groups: [Group]) -> F64? {
   }
 
   none
-}
-
-// With many seeds and a poor fit, R5 can stop farther from the maximum than R6 allows. A step of
-// Newton's method measures that distance, and from so near it lands on the maximum.
-fn refined(line: Line, groups: [Group]) -> Line {
-  derivatives = Derivatives.at(line, groups)
-  covariance = derivatives.covariance()
-  observed = Covariance.of(derivatives.times, derivatives.curvatures)
-  step = observed.step(derivatives.times, derivatives.scores)
-  is_too_far = step.at(0.0).abs() > max_error * covariance.at(0.0).sqrt()
-    or step.slope.abs() > max_error * covariance.slope.sqrt()
-  if is_too_far { line.plus(step) } else { line }
 }
 
 fn mean_time(groups: [Group]) -> F64 {
@@ -139,11 +127,10 @@ type Derivatives {
   times: List<F64> = [],
   scores: List<F64> = [],      // The first derivative.
   curvatures: List<F64> = [],  // Minus the second derivative.
-  weights: List<F64> = [],     // The expected curvature, which is R5's w.
-  roundings: List<F64> = [],   // About how much rounding error the score can have.
+  weights: List<F64> = [],     // The expected curvature, which is R6's w.
 }
   claim @scores.size == @times.size and @curvatures.size == @times.size
-  claim @weights.size == @times.size and @roundings.size == @times.size
+  claim @weights.size == @times.size
 
 fn Derivatives.at(line: Line, groups: [Group]) -> Derivatives {
   var all = Derivatives {}
@@ -153,25 +140,19 @@ fn Derivatives.at(line: Line, groups: [Group]) -> Derivatives {
     down = normal.density_over_cdf(-eta)
     pull_up = F64(group.germinated) * up
     pull_down = F64(group.failed()) * down
-    weight = F64(group.tested) * (up * down)
     all.times.push(F64(group.time))
     all.scores.push(pull_up - pull_down)
     all.curvatures.push(pull_up * (up + eta) + pull_down * (down - eta))
-    all.weights.push(weight)
-    all.roundings.push(16.0 * F64.epsilon() * (pull_up + pull_down + weight * eta.abs()))
+    all.weights.push(F64(group.tested) * (up * down))
   }
 
   all
 }
 
-// Whether the gradient is lost in its own rounding error, so that a step from here counts as zero.
-// A line that's steep in x needs this to stop: at a slope of 10^7, neighboring F64s are 2e-9 apart,
-// and R5's 1e-10 is out of reach.
-fn Derivatives.is_gradient_zero(self, origin: F64) -> Bool {
-  distances = @times.map(time => time - origin)
-  math.exact_sum(@scores).abs() <= math.exact_sum(@roundings)
-    and math.exact_dot(distances, @scores).abs()
-      <= math.exact_dot(distances.map(distance => distance.abs()), @roundings)
+// This needs the curvatures, and not the weights. A seed far out in the wrong tail pulls hard but
+// has almost no weight, so a step by the weights overshoots.
+fn Derivatives.newton_step(self) -> Line {
+  Covariance.of(@times, @curvatures).step(@times, @scores)
 }
 
 // R6.

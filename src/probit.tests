@@ -144,50 +144,31 @@ test "too few times are reported before separation" {
   expect fit_rows([(0, 10, 10), (10_000, 10, 5), (20_000, 10, 0)]) fails :separated
 }
 
-test "scoring that keeps overshooting doesn't converge" {
-  expect fit_rows([(0, 100, 100), (1000, 100, 0), (10_000, 1, 1)]) fails :nonconvergence
-  expect fit_rows([
-    (0, 100, 98),
-    (10_000, 100, 80),
-    (20_000, 100, 40),
-    (30_000, 100, 5),
-    (200_000, 100, 1),
-  ]) fails :nonconvergence
-  expect fit_rows([
-    (0, 1_000_000, 1_000_000),
-    (1000, 1_000_000, 0),
-    (20_000_000, 1, 1),
-  ]) fails :nonconvergence
+test "poor fits, whose expected information is far from the observed" {
+  survivor = fit_rows([(0, 100, 100), (1000, 100, 0), (10_000, 1, 1)])
+  expect_maximum(survivor, 0.3849013989114, 0.12876422550866, -0.65647651431378, 0.18087480854778)
+
+  dip = fit_rows([(2000, 10, 10), (10_000, 50, 0), (21_000, 5, 2)])
+  expect_maximum(dip, 0.30009200934182, 0.48002964865828, -0.13510964432564, 0.053421797184986)
 }
 
-// In exact arithmetic too, the first step overshoots, and the second is far too long.
-test "a step that 40 halvings can't save doesn't converge, even with just two times" {
-  expect fit_rows([(0, 19_128, 1), (1000, 6, 5)]) fails :nonconvergence
-  expect fit_rows([(0, 12, 1), (1000, 271, 270)]) fails :nonconvergence
+test "a search that's cut short gives no line, and never one short of the maximum" {
+  groups = [
+    Group { time: 0, tested: 12, germinated: 1 },
+    Group { time: 1000, tested: 271, germinated: 270 },
+  ]
+  expect most_likely_line(groups, step_limit: 3) fails :nonconvergence
+
+  line = most_likely_line(groups, step_limit: each(0..20)) catch :nonconvergence { return }
+  expect line.at(0.0).is_near(normal.probit(1, 11), 1e-14)
+  expect line.at(1000.0).is_near(normal.probit(270, 1), 1e-14)
 }
 
-// These close in slowly, so the count also depends on R5's starting line and on its 1e-10.
-test "scoring may stop at step 100, and not at step 101" {
-  last_step = fit_rows([(2000, 10, 10), (10_000, 50, 0), (21_000, 5, 2)])
-  expect_maximum(
-    last_step,
-    0.30009200934182,
-    0.48002964865828,
-    -0.13510964432564,
-    0.053421797184986,
-  )
-  expect fit_rows([(10_000, 5, 0), (19_000, 100, 100), (29_000, 10, 0)]) fails :nonconvergence
-}
-
-test "scoring stops only on an unhalved step that's small in both components" {
-  edge = each(1e-10, -1e-10)
-  small = Line { origin: 0.0, level: edge, slope: edge }
-  expect is_last_step(small, 1.0, is_only_rounding: false)
-  expect not is_last_step(small, 0.5, is_only_rounding: each(false, true))
-
-  large = each(Line { ..small, level: 1.01 * edge }, Line { ..small, slope: 1.01 * edge })
-  expect not is_last_step(large, 1.0, is_only_rounding: false)
-  expect is_last_step(large, 1.0, is_only_rounding: true)
+test "a step is short only if it's short at every time" {
+  groups = [0, 20_000_000].map(time => Group { time, tested: 2, germinated: 1 })
+  still = Line { origin: each(0.0, 20_000_000.0), level: 0.0, slope: 0.0 }
+  expect is_short_step(Line { ..still, slope: 1e-13 }, groups)
+  expect not is_short_step(Line { ..still, slope: each(1e-12, -1e-12, F64.nan()) }, groups)
 }
 
 test "a step may lower the log likelihood by 1e-12 of one more than its size" {
@@ -198,15 +179,15 @@ test "a step may lower the log likelihood by 1e-12 of one more than its size" {
   expect accepted_fraction(line, Line { ..line, level: 1.94e-6 }, groups) == 0.5
 }
 
-test "a step is halved at most 40 times" {
+test "a step is halved until it does no harm, unless it isn't finite" {
   // From this line, the likelihood is no lower for a rise in level of up to about 2.
   groups = [Group { time: 0, tested: 2, germinated: 1 }]
   line = Line { origin: 0.0, level: -1.0, slope: 0.0 }
   expect accepted_fraction(line, Line { ..line, level: 1.5 }, groups) == 1.0
   expect accepted_fraction(line, Line { ..line, level: F64(1.5).ldexp(40) }, groups)
     == F64(1).ldexp(-40)
-  too_long = each(F64(1.5).ldexp(41), F64.infinity(), F64.nan())
-  expect accepted_fraction(line, Line { ..line, level: too_long }, groups) is none
+  not_finite = each(F64.infinity(), F64.nan())
+  expect accepted_fraction(line, Line { ..line, level: not_finite }, groups) is none
 }
 
 test "a decline in a tiny part of the time span converges" {
@@ -219,10 +200,17 @@ test "a decline in a tiny part of the time span converges" {
 
   steep = fit_rows([(0, 38, 0), (5_231_983, 50, 1), (5_231_984, 26, 7)])
   expect_maximum(steep, -7526773.6385958, 2545063.45233278, 1438.60780603585, 486.443306216158)
+
+  peak = fit_rows([
+    (9_627_628, 8, 0),
+    (9_627_631, 73, 72),
+    (9_627_632, 59, 1),
+    (20_000_000, 1_000_000, 0),
+  ])
+  expect_maximum(peak, 3093531.9849673, 1264915.70380294, -321.31807522271, 131.383895216459)
 }
 
-// In exact arithmetic, R5 needs 116 steps here. See the first question in NOTES.md.
-test "a steep, slow fit stops once its steps are only rounding error" {
+test "a steep, poor fit converges" {
   found = fit_rows([
     (2, 100, 1),
     (437, 100_000_000, 50_000_001),
@@ -238,8 +226,35 @@ test "a slight slope that only a tight cluster determines converges" {
   expect_maximum(found, 0.0, 0.0012533141373155, -0.00250662827463363, 1.77245385090653)
 }
 
+// The next three come from a search for the most steps, the most halvings and the most rounding.
+test "a nearly flat likelihood is climbed to its top, where the errors are taken" {
+  found = fit_rows([
+    (949, 4_000_000_001, 4_000_000_001),
+    (16_798_563, 1, 0),
+    (16_798_564, 4_000_000_001, 1),
+    (16_798_565, 1, 0),
+  ])
+  expect_maximum(found, 11.774795576984, 8150431991.98167, -0.00107115704361068, 485186.233298374)
+}
+
+test "a lot whose full step overshoots by far converges" {
+  found = fit_rows([
+    (5_844_083, 1_153_544, 0),
+    (5_844_084, 1_666_666_666, 0),
+    (5_844_085, 1_666_666_666, 0),
+    (5_846_164, 2, 1),
+    (5_888_023, 1, 0),
+    (20_000_000, 1, 0),
+  ])
+  expect_maximum(found, -7.3090058628016, 7.00213246357835, 0.00019138800903697, 0.0011976028776926)
+}
+
+test "rounding in a tight cluster doesn't keep the search from stopping" {
+  found = fit_rows([(0, 2, 1), (1, 2_778_039, 0), (2, 1, 1), (20_000_000, 1, 1)])
+  expect_maximum(found, -4.819407826948, 135.763680844194, 0.00186905860872756, 135763.656408006)
+}
+
 test "a poor fit to billions of seeds is as accurate as R6 asks" {
-  // R5 alone stops 6e-8 standard errors away.
   found = fit_rows([
     (0, 1_000_000_000, 990_000_000),
     (1000, 1_000_000_000, 400_000_000),
@@ -253,17 +268,4 @@ test "a poor fit to billions of seeds is as accurate as R6 asks" {
     -0.5026178207081708,
     1.6130542969152e-5,
   )
-}
-
-test "an intercept or a slope that's just outside R6's accuracy is corrected" {
-  groups = [
-    Group { time: 0, tested: 100, germinated: 90 },
-    Group { time: 10, tested: 100, germinated: 50 },
-    Group { time: 20, tested: 100, germinated: 10 },
-  ]
-  (a, sa, b, sb) = (1.2815515655446, 0.148930340114497, -0.12815515655446, 0.0120874102916015)
-  (a_error, b_error) = each((1.01e-8, 0.0), (-1.01e-8, 0.0), (0.0, 1.01e-8), (0.0, -1.01e-8))
-  line = refined(Line { origin: 0.0, level: a + a_error * sa, slope: b + b_error * sb }, groups)
-  expect (line.at(0.0) - a).abs() <= 1e-8 * sa
-  expect (line.slope - b).abs() <= 1e-8 * sb
 }

@@ -140,22 +140,6 @@ pub spec fn is_within_seed_limit(groups: [Group]) -> Bool {
   groups.sum(group => group.tested) <= max_records * max_tested
 }
 
-// The greatest time minus the least, which is R5's s.
-pub fn time_span(groups: [Group]) -> Int {
-  proved require groups.size >= 2 and is_in_time_order(groups)
-
-  claim result > 0
-  claim every early in groups {
-    every late in groups { late.time - early.time <= result }
-  }
-
-  claim any early in groups {
-    any late in groups { late.time - early.time == result }
-  }
-
-  groups[groups.size - 1].time - groups[0].time
-}
-
 // R3 and R4, said of the data lines before they're merged.
 pub spec fn has_two_times(lines: [Record]) -> Bool {
   any early in lines {

@@ -1,8 +1,8 @@
 // Straight lines over time, and the weighted least squares that each step of the fit solves.
 //
-// The spec works in x, which is measured from the mean time. That still cancels badly when nearly
-// all the weight lies in a short stretch far from the mean. So lines and covariances are held about
-// an origin that follows the weight. They're the same lines, and R5's steps don't depend on it.
+// Time that's measured from its mean, as R10's x is, still cancels badly when nearly all the weight
+// lies in a short stretch far from that mean. So lines and covariances are held about an origin
+// that follows the weight. They're the same lines, and the fit's steps don't depend on it.
 import math
 
 // `level` is the line's value at `origin`.
