@@ -1,5 +1,7 @@
-// The half-life and its Fieller set (R8 to R12).
+// The half-life, the time at a standard, and their Fieller sets (R8 to R13).
+import ./normal
 import ./probit { Fit }
+import ./regression { Line }
 
 pub table Confidence | percent: Str | z: F64 {
   ninety             | "90"         | 1.6448536269514722
@@ -7,8 +9,17 @@ pub table Confidence | percent: Str | z: F64 {
   ninety_nine        | "99"         | 2.5758293035489004
 }
 
+// The viability, in percent, at which a lot is regenerated.
+pub type Standard = Int where 1 <= it <= 99
+
 // `outside` is every time up to the first bound, and every time from the second on.
 pub type Interval = bounded(F64, F64) | outside(F64, F64) | all
+
+// R13. The half-life and the interval of the result are those of the standard.
+pub fn measured_from(fit: Fit, standard: Standard) -> Fit {
+  level = fit.line.level - normal.probit(standard, 100 - standard)
+  Fit { ..fit, line: Line { ..fit.line, level } }
+}
 
 // R9.
 pub fn half_life(fit: Fit) -> F64? {

@@ -1,5 +1,4 @@
-import ./normal
-import ./regression { Covariance, Line }
+import ./regression { Covariance }
 
 // A fit about time 10, whose slope has a standard error of 1.
 fn fit_of(level: F64, slope: F64, cross: F64 = 0.0, mean_time: F64 = 10.0) -> Fit {
@@ -104,4 +103,14 @@ test "each z leaves its confidence between the two tails" {
   confidence = each(Confidence.all)
   percent = confidence.percent.to_float() else panic("it should be a number")
   expect (200.0 * normal.cdf(-confidence.z) / (100.0 - percent)).is_near(1.0, 1e-14)
+}
+
+test "at a standard's time, the fitted viability is the standard" {
+  fit = fit_of(0.7, -3.0)
+  for standard in 1..=99 {
+    time = half_life(measured_from(fit, standard)) else panic("the line isn't flat")
+    expect normal.cdf(fit.line.at(time)).is_near(F64(standard) / 100.0, 1e-13)
+  }
+
+  expect measured_from(fit, 50) == fit
 }

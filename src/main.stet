@@ -1,27 +1,15 @@
 // Reads germination counts from standard input, and prints their probit fit and half-life.
 import io
 import system
-import ./fieller { Confidence }
 import ./grammar
 import ./input
+import ./options
 import ./probit
 import ./records
 import ./report
 
 // `message` follows "error: " on standard error.
 type Failure { exit_code: u8, message: Text }
-
-fn parse_arguments(arguments: [Text]) -> Confidence? {
-  claim (result == :ninety) == (arguments == ["--conf", "90"])
-  claim (result == :ninety_five) == (arguments == [] or arguments == ["--conf", "95"])
-  claim (result == :ninety_nine) == (arguments == ["--conf", "99"])
-
-  match arguments {
-    [] => :ninety_five
-    ["--conf", percent] => Confidence.all.first_where(confidence => confidence.percent == percent)
-    else => none
-  }
-}
 
 // All that has been read from standard input so far.
 spec fn text_read() -> [u8] {
@@ -68,17 +56,15 @@ spec fn error_word(problem: input.Problem) -> [u8] {
 
 fn run() {
   // The arguments that are parsed are all those of the command line.
-  claim before parse_arguments(arguments) {
+  claim before options.parse(arguments) {
     any Env.args returned given { arguments == given.map(argument => "{argument}") }
   }
 
   // Input is read once, unless the arguments are wrong.
-  claim (fails Failure { exit_code: 2, message: "usage" }) == (parse_arguments returned none)
-  claim before read_records {
-    parse_arguments returned some(_) and read_records never called
-  }
+  claim (fails Failure { exit_code: 2, message: "usage" }) == (options.parse returned none)
+  claim before read_records { options.parse returned some(_) and read_records never called }
 
-  claim parse_arguments returned none or read_records called
+  claim options.parse returned none or read_records called
   claim never uses Stdin except [read_records]
 
   // Each of the spec's errors is given exactly when the lines that were read call for it.
@@ -111,13 +97,13 @@ fn run() {
   claim (fails Failure { exit_code: 1, .. })
     == ((read_records failed io.Error(_)) or (io.write_stdout failed _))
 
-  // All that's printed is one report, on those lines and at the confidence that was asked for.
+  // All that's printed is one report, on those lines and with the options that were asked for.
   claim before probit.fit_lines(fitted) {
     any read_records returned lines { fitted == lines }
   }
 
-  claim before report.render(fit, confidence) {
-    parse_arguments returned some(confidence)
+  claim before report.render(fit, asked) {
+    options.parse returned some(asked)
       and any probit.fit_lines returned found { identical(found, fit) }
   }
 
@@ -130,7 +116,7 @@ fn run() {
     failure.exit_code != 0 and (failure.exit_code == 1 or io.write_stdout never called)
   }
 
-  confidence = parse_arguments(Env.args().map(argument => "{argument}"))
+  asked = options.parse(Env.args().map(argument => "{argument}"))
     else fail Failure { exit_code: 2, message: "usage" }
 
   lines = read_records() catch e {
@@ -147,7 +133,7 @@ fn run() {
 
   fit = probit.fit_lines(lines) catch no_fit { fail Failure { exit_code: 4, message: no_fit.name } }
 
-  io.write_stdout(report.render(fit, confidence)) catch cause {
+  io.write_stdout(report.render(fit, asked)) catch cause {
     fail Failure { exit_code: 1, message: "output {cause.unquoted()}" }
   }
 }

@@ -1,7 +1,8 @@
 // These tests run the real main on a simulated machine.
 import random
 import server/scenarios { CommandResult, run_command, start_command }
-import ./records
+import ./fieller { Confidence, Standard }
+import ./options { Options }
 
 fn with_tool(scene: fn()) { scenarios.run(main, autostart: false, scene) }
 
@@ -166,6 +167,33 @@ test "one survivor at the last possible time outweighs two million seeds" with s
   expect_report("", "0,1000000,1000000\n1,1000000,0\n20000,1,1\n", expected)
 }
 
+test "a standard adds a seventh line" with scenarios {
+  expected = """
+    trend falling
+    intercept 1.281552 se 0.148930
+    slope -0.12815516 se 0.01208741
+    deviance 0.000 df 1
+    half-life 10.000
+    interval bounded 8.646 11.354
+    standard 85 time 1.913 interval bounded -0.430 3.683
+    """
+  expect_report("--standard 85", "0,100,90\n10,100,50\n20,100,10\n", expected)
+}
+
+test "a flat line has no time at a standard, and can't exclude its own level" with scenarios {
+  (standard, interval) = each((50, "outside -5.127 15.127"), (75, "all"))
+  expected = """
+    trend none
+    intercept 0.674490 se 0.215451
+    slope 0.00000000 se 0.03046939
+    deviance 0.000 df 0
+    half-life none
+    interval outside -5.127 15.127
+    standard {standard} time none interval {interval}
+    """
+  expect_report("--standard {standard}", "0,40,30\n10,40,30\n", expected)
+}
+
 test "each failure has its word and its exit code" with scenarios {
   (arguments, text, exit_code, message) = each(
     ("", "0,10,10\n10,10,5\n20,10,0\n", 4, "separated"),
@@ -232,7 +260,7 @@ fn records_of(lot: Lot) -> List<records.Record> {
 }
 
 // The report for these data lines, or the word for why they have no fit.
-fn outcome(lines: [records.Record], confidence: Confidence) -> Text {
+fn outcome(lines: [records.Record], asked: Options) -> Text {
   var parser = input.Parser.new()
   for line in lines {
     parser.feed(
@@ -242,7 +270,7 @@ fn outcome(lines: [records.Record], confidence: Confidence) -> Text {
 
   parsed = parser.finish()
   fit = probit.fit_lines(parsed) catch no_fit { return no_fit.name }
-  report.render(fit, confidence)
+  report.render(fit, asked)
 }
 
 // A printed number as a count of its last digit, or none for any other word.
@@ -250,7 +278,7 @@ fn last_digits(word: Str) -> Int? { word.replace(".", "").to_int() }
 
 test "P4: shuffling and splitting lines leaves the output unchanged" (
   lot: Lot,
-  confidence: Confidence,
+  asked: Options,
   seed: u32,
 ) {
   lines = records_of(lot)
@@ -264,7 +292,7 @@ test "P4: shuffling and splitting lines leaves the output unchanged" (
   }
 
   rng.shuffle(edit pieces)
-  expect outcome(pieces, confidence) == outcome(lines, confidence)
+  expect outcome(pieces, asked) == outcome(lines, asked)
 }
 
 // P5 allows one unit of the last digit, but the arithmetic is symmetric, so nothing differs.
@@ -274,8 +302,8 @@ test "P5: swapping germinated with failed negates the line and keeps the rest" (
 ) {
   lines = records_of(lot)
   swapped = lines.map(line => records.check(line.time, line.tested, line.tested - line.germinated))
-  original = outcome(lines, confidence)
-  mirrored = outcome(swapped, confidence)
+  original = outcome(lines, Options { confidence })
+  mirrored = outcome(swapped, Options { confidence })
   before = original.words().list()
   after = mirrored.words().list()
   expect after.size == before.size
@@ -293,7 +321,7 @@ test "P5: swapping germinated with failed negates the line and keeps the rest" (
 }
 
 test "P6: a bounded interval holds the half-life" (lot: Lot, confidence: Confidence) {
-  printed = outcome(records_of(lot), confidence)
+  printed = outcome(records_of(lot), Options { confidence })
   if not printed.contains("bounded") { return }
 
   words = printed.words().list()
@@ -301,4 +329,26 @@ test "P6: a bounded interval holds the half-life" (lot: Lot, confidence: Confide
     words.last_items(6) else panic("the report should end with the half-life and its bounds")
   numbers = [low, half_life, high].filter_map(word => last_digits(word))
   expect numbers.size == 3 and numbers.is_sorted()
+}
+
+// Each interval is bounded just when there's a trend, and then holds the time that comes before it.
+fn expect_supported_bounds(printed: Str) {
+  words = printed.words().list()
+  for at, word in words {
+    if word != "interval" { continue }
+
+    expect (words[at + 1] == "bounded") == (words[1] != "none")
+    if words[at + 1] == "bounded" {
+      numbers = [words[at + 2], words[at - 1], words[at + 3]].filter_map(each => last_digits(each))
+      expect numbers.size == 3 and numbers.is_sorted()
+    }
+  }
+}
+
+test "P6: a standard's bounds need a trend, and hold its time" (
+  lot: Lot,
+  confidence: Confidence,
+  standard: Standard,
+) {
+  expect_supported_bounds(outcome(records_of(lot), Options { confidence, standard }))
 }

@@ -1,13 +1,30 @@
-// The six lines of output.
+// The lines of output.
 import printf
-import ./fieller { Confidence }
+import ./fieller { Confidence, Interval, Standard }
+import ./options { Options }
 import ./probit { Fit }
 
 spec fn is_bounded() -> Bool { fieller.interval returned :bounded(_, _) }
 
-pub fn render(fit: Fit, confidence: Confidence) -> Text {
+pub fn render(fit: Fit, asked: Options) -> Text {
   claim before printf.format_double(number, _, _) { number.is_finite() }
 
+  // Each part is about this fit, with these options.
+  claim before six_lines(used, level) { identical(used, fit) and level == asked.confidence }
+  claim before standard_words(used, standard, level) {
+    identical(used, fit) and asked.standard == standard and level == asked.confidence
+  }
+
+  claim any six_lines returned lines {
+    if asked.standard is none { result == lines } else { result.starts_with(lines) }
+  }
+
+  lines = six_lines(fit, asked.confidence)
+  standard = asked.standard else return lines
+  "{lines}{standard_words(fit, standard, asked.confidence)}\n"
+}
+
+fn six_lines(fit: Fit, confidence: Confidence) -> Text {
   // The half-life and the interval are those of this fit, at this confidence.
   claim before fieller.half_life(used) { identical(used, fit) }
   claim before fieller.interval(used, level) { identical(used, fit) and level == confidence }
@@ -22,22 +39,33 @@ pub fn render(fit: Fit, confidence: Confidence) -> Text {
     :outside(_, _) | :all => "none"
   }
 
-  half_life = if fieller.half_life(fit) is some(time) { fixed(time, 3) } else { "none" }
-  bounds = match interval {
-    :bounded(low, high) => "bounded {fixed(low, 3)} {fixed(high, 3)}"
-    :outside(low, high) => "outside {fixed(low, 3)} {fixed(high, 3)}"
-    :all => "all"
-  }
-
   """
     trend {trend}
     intercept {fixed(fit.line.at(0.0), 6)} se {fixed(fit.covariance.at(0.0).sqrt(), 6)}
     slope {fixed(fit.line.slope, 8)} se {fixed(fit.covariance.slope.sqrt(), 8)}
     deviance {fixed(fit.deviance, 3)} df {fit.degrees_of_freedom}
-    half-life {half_life}
-    interval {bounds}
+    half-life {time_word(fieller.half_life(fit))}
+    interval {interval_words(interval)}
 
     """
+}
+
+fn standard_words(fit: Fit, standard: Standard, confidence: Confidence) -> Text {
+  measured = fieller.measured_from(fit, standard)
+  time = time_word(fieller.half_life(measured))
+  "standard {standard} time {time} interval {interval_words(fieller.interval(measured, confidence))}"
+}
+
+fn time_word(time: F64?) -> Text {
+  if time is some(found) { fixed(found, 3) } else { "none" }
+}
+
+fn interval_words(interval: Interval) -> Text {
+  match interval {
+    :bounded(low, high) => "bounded {fixed(low, 3)} {fixed(high, 3)}"
+    :outside(low, high) => "outside {fixed(low, 3)} {fixed(high, 3)}"
+    :all => "all"
+  }
 }
 
 // This uses printf because F64.to_fixed rounds a tie away from zero, and the spec wants it even.

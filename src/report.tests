@@ -19,12 +19,12 @@ test "symmetric data have their half-life exactly in the middle, so a tie is see
   germinated = each(51..100)
   groups =
     records.merge([records.check(0, 100, germinated), records.check(125, 100, 100 - germinated)])
-  expect render(probit.fit(groups), :ninety_five).contains("\nhalf-life 0.062\n")
+  expect render(probit.fit(groups), Options {}).contains("\nhalf-life 0.062\n")
 }
 
 test "a number that isn't finite is a bug, which is neither printed nor blamed on the data" {
   var fit = probit.fit_lines([records.check(0, 100, 90), records.check(10_000, 100, 10)])
-  expect render(fit, :ninety_five).starts_with("trend falling\n")
+  expect render(fit, Options {}).starts_with("trend falling\n")
 
   bad = each(F64.nan(), F64.infinity())
   match each(0..8) {
@@ -39,14 +39,14 @@ test "a number that isn't finite is a bug, which is neither printed nor blamed o
   }
 
   sim.allow_panics(1)
-  expect tasks.isolated(() => render(fit, :ninety_five)) fails tasks.StopReport(_)
+  expect tasks.isolated(() => render(fit, Options {})) fails tasks.StopReport(_)
 }
 
 test "the trend follows the slope's sign, even where the slope prints as zero" {
   (late, trend) = each((499_970, "falling"), (500_030, "rising"))
   lines = List.filled(5000, records.check(0, 1_000_000, 500_000))
     + List.filled(5000, records.check(20_000_000, 1_000_000, late))
-  printed = render(probit.fit_lines(lines), :ninety_five)
+  printed = render(probit.fit_lines(lines), Options {})
   expect printed.starts_with("trend {trend}\n")
   expect printed.contains("\nslope 0.00000000 se ")
 }

@@ -1,0 +1,30 @@
+fn parse_line(line: Str) -> Options? { parse(line.words().map(word => "{word}")) }
+
+test "options come in any order" {
+  expect parse_line("") == Options { confidence: :ninety_five, standard: none }
+  expect parse_line(each("--conf 90 --standard 85", "--standard 85 --conf 90"))
+    == Options { confidence: :ninety, standard: 85 }
+}
+
+test "a standard is 1 to 99, and may equal the confidence" {
+  for percent in 1..=99 {
+    expect parse_line("--conf 99 --standard {percent}")
+      == Options { confidence: :ninety_nine, standard: percent }
+  }
+
+  refused = each("", "0", "00", "05", "085", "100", "+5", "-5", "8.5", "85%", " 85", "--conf")
+  expect parse(["--standard", refused]) is none
+}
+
+test "an option can't be repeated, or lack its value" {
+  line = each(
+    "--standard",
+    "--standard=85",
+    "--standard 85 85",
+    "--standard 85 --conf",
+    "--standard --conf 95",
+    "--standard 85 --standard 85",
+    "--conf 90 --standard 85 --conf 90",
+  )
+  expect parse_line(line) is none
+}
