@@ -1,7 +1,7 @@
 // What the spec says an input means. Only claims use this, and it shares no code or constant with
 // the parser in input.stet, so that one slip can't change both.
-import ./input { BadLine, Problem }
-import ./records { Record }
+import ./input { BadLine, Layout, Problem }
+import ./records { Entry, Record }
 
 // The numbers that a data line spells, however large they are. The time is in thousandths.
 pub spec data Numbers { time: Int, tested: Int, germinated: Int }
@@ -10,36 +10,47 @@ pub spec fn numbers_of(record: Record) -> Numbers {
   Numbers { time: record.time, tested: record.tested, germinated: record.germinated }
 }
 
+// A whole data line. Without `--lots`, the name is empty.
+pub spec data Row { lot: [u8], numbers: Numbers }
+
+pub spec fn row_of(entry: Entry) -> Row {
+  Row { lot: entry.lot.bytes, numbers: numbers_of(entry.record) }
+}
+
 // The first bad line, counting all lines from 1.
 pub spec data Refusal { problem: Problem, number: Int }
 
 // The data lines of a whole input, in order. `line_list` ends a line at LF or CRLF, and lets the
 // last line end be missing.
-pub spec fn data_in(text: [u8]) -> [Numbers] fails Refusal { data_in_lines(text.line_list()) }
+pub spec fn data_in(text: [u8], layout: Layout) -> [Row] fails Refusal {
+  data_in_lines(text.line_list(), layout)
+}
 
-pub spec fn data_in_lines(lines: [[u8]]) -> [Numbers] fails Refusal {
+pub spec fn data_in_lines(lines: [[u8]], layout: Layout) -> [Row] fails Refusal {
   line = lines.last() else return []
-  earlier = data_in_lines(lines[..lines.size - 1])
-  with_line(earlier, line) catch problem { fail Refusal { problem, number: lines.size } }
+  earlier = data_in_lines(lines[..lines.size - 1], layout)
+  with_line(earlier, line, layout) catch problem { fail Refusal { problem, number: lines.size } }
 }
 
 // The data lines after one more line of input.
-pub spec fn with_line(earlier: [Numbers], line: [u8]) -> [Numbers] fails Problem {
+pub spec fn with_line(earlier: [Row], line: [u8], layout: Layout) -> [Row] fails Problem {
   opaque
 
   content = trimmed(line)
   if content.size == 0 or content[0] == '#' { return earlier }
   if earlier.size >= 10_000 { fail :toomany }
-  earlier + [numbers_in(content)]
+  earlier + [row_in(line, layout)]
 }
 
 // Whether the parser's answer for a text is the spec's.
-pub spec fn is_read_as(text: [u8], records: [Record]) -> Bool {
-  data_in(text) returns numbers and numbers == records.map(record => numbers_of(record))
+pub spec fn is_read_as(text: [u8], layout: Layout, entries: [Entry]) -> Bool {
+  data_in(text, layout) returns rows and rows == entries.map(entry => row_of(entry))
 }
 
-pub spec fn is_refused_as(text: [u8], bad: BadLine) -> Bool {
-  data_in(text) fails refusal and refusal.problem == bad.problem and refusal.number == bad.number
+pub spec fn is_refused_as(text: [u8], layout: Layout, bad: BadLine) -> Bool {
+  data_in(text, layout) fails refusal
+    and refusal.problem == bad.problem
+    and refusal.number == bad.number
 }
 
 // Spaces and tabs around a field are ignored.
@@ -80,7 +91,26 @@ spec fn digit_at(digits: [u8], at: Int) -> Int {
   if 0 <= at < digits.size { digits[at] - '0' } else { 0 }
 }
 
-// The numbers of a data line, or the first of the spec's errors that applies to it.
+// 1 to 32 ASCII letters, digits or these four marks.
+pub spec fn is_name(field: [u8]) -> Bool {
+  1 <= field.size <= 32 and every byte in field {
+    byte is 'a'..='z' | 'A'..='Z' | '0'..='9' | '-' | '_' | '.' | '/'
+  }
+}
+
+// What a data line spells, or the first of the spec's errors that applies to it.
+pub spec fn row_in(line: [u8], layout: Layout) -> Row fails Problem {
+  opaque
+
+  if layout is :one_lot { return Row { lot: [], numbers: numbers_in(trimmed(line)) } }
+
+  (name, rest) = line.cut(',')
+  numbers = rest else fail :malformed
+  if not is_name(trimmed(name)) { fail :malformed }
+  Row { lot: trimmed(name), numbers: numbers_in(trimmed(numbers)) }
+}
+
+// The same, for just `time,tested,germinated`.
 pub spec fn numbers_in(line: [u8]) -> Numbers fails Problem {
   opaque
 

@@ -1,29 +1,31 @@
-// Turns the bytes of the input into records.
+// Turns the bytes of the input into entries.
 part proofs/input
 
 import ./grammar
 import ./line { Line }
-import ./records { Record, max_records }
+import ./records { Entry, max_records }
+
+// Whether each data line starts with its lot's name.
+pub type Layout = one_lot | named_lots
 
 // The cases are named as the spec's error words.
 pub type Problem = toomany | malformed | range | count
 pub data BadLine { problem: Problem, number: Int }
 
-pub type Records = List<Record> where it.size <= max_records
+pub type Entries = List<Entry> where it.size <= max_records
 
 // Takes the input in pieces of any size, and keeps none of its text, since a line may be of any
 // length.
 pub type Parser {
-  records: Records = [],
-  line: Line = Line.new(),
+  pub readonly layout: Layout,
+  entries: Entries = [],
+  line: Line,
   has_held_cr: Bool = false,  // The last byte was a CR, which is kept back in case an LF follows.
   lines_read: Int = 0,
   ended: ProofOnly<List<u8>> = proof_only([]),  // The input up to its last line feed.
 }
 
-spec fn Parser.numbers(self) -> [grammar.Numbers] {
-  @records.map(record => grammar.numbers_of(record))
-}
+spec fn Parser.rows(self) -> [grammar.Row] { @entries.map(entry => grammar.row_of(entry)) }
 
 // The input since its last line feed.
 spec fn Parser.partial_line(self) -> [u8] {
@@ -37,16 +39,17 @@ pub spec fn Parser.text(self) -> [u8] { @ended + @partial_line() }
 // the type, since a parser that has failed needn't keep it, and mustn't be fed again.
 pub spec fn Parser.is_consistent(self) -> Bool {
   is_whole_lines(@ended)
+    and @line.layout == @layout
     and not @line.text.has('\n')
     and (@has_held_cr or @line.text.last() != '\r')
     and @lines_read == @ended.line_list().size
-    and grammar.is_read_as(@ended, @records)
+    and grammar.is_read_as(@ended, @layout, @entries)
 }
 
-pub fn Parser.new() -> Parser {
-  claim result.is_consistent() and result.text() == []
+pub fn Parser.new(layout: Layout) -> Parser {
+  claim result.is_consistent() and result.text() == [] and result.layout == layout
 
-  Parser {}
+  Parser { layout, line: Line.new(layout) }
 }
 
 pub fn Parser.feed(edit self, chunk: [u8]) {
@@ -55,16 +58,25 @@ pub fn Parser.feed(edit self, chunk: [u8]) {
   // Where the input is cut into pieces makes no difference, and nor does what follows a bad line.
   claim if succeeds { @is_consistent() and @text() == (old self).text() + chunk }
   claim if fails bad {
-    every more: [u8] { grammar.is_refused_as((old self).text() + chunk + more, bad) }
+    every more: [u8] {
+      grammar.is_refused_as((old self).text() + chunk + more, @layout, bad)
+    }
   }
+
+  claim @layout == old @layout
 
   spec before = @text()
   for done, byte in chunk {
     invariant @is_consistent() and @text() == before + chunk[..done]
 
     @add(byte) catch bad {
-      prove every more: [u8] { grammar.is_refused_as(before + chunk + more, bad) } by {
-        first_bad_line_decides(before + chunk[..done] + [byte], chunk[done + 1..] + more, bad)
+      prove every more: [u8] { grammar.is_refused_as(before + chunk + more, @layout, bad) } by {
+        first_bad_line_decides(
+          before + chunk[..done] + [byte],
+          chunk[done + 1..] + more,
+          @layout,
+          bad,
+        )
       }
 
       fail bad
@@ -77,7 +89,7 @@ fn Parser.add(edit self, byte: u8) {
 
   claim if succeeds { @is_consistent() and @text() == (old self).text() + [byte] }
   claim if fails bad {
-    byte == '\n' and grammar.is_refused_as((old self).text() + [byte], bad)
+    byte == '\n' and grammar.is_refused_as((old self).text() + [byte], @layout, bad)
   }
 
   if byte == '\n' {
@@ -100,37 +112,39 @@ fn Parser.continue_line(edit self, byte: u8) {
   @has_held_cr = byte == '\r'
 }
 
-// Reads the last line, if it had no line end, and returns all the records.
-pub fn Parser.finish(take self) -> Records {
+// Reads the last line, if it had no line end, and returns all the entries.
+pub fn Parser.finish(take self) -> Entries {
   proved require @is_consistent()
 
-  claim if succeeds { grammar.is_read_as((old self).text(), result) }
-  claim if fails bad { grammar.is_refused_as((old self).text(), bad) }
+  claim if succeeds { grammar.is_read_as((old self).text(), old @layout, result) }
+  claim if fails bad { grammar.is_refused_as((old self).text(), old @layout, bad) }
 
   if @has_held_cr { @line.add('\r') }
   @end_line()
-  @records
+  @entries
 }
 
 fn Parser.end_line(edit self) {
-  spec next = grammar.with_line((old self).numbers(), old @line.text)
-  claim if succeeds { next succeeds and @numbers() == next and @line.text == [] }
+  spec next = grammar.with_line((old self).rows(), old @line.text, old @line.layout)
+  claim if succeeds { next succeeds and @rows() == next and @line.text == [] }
 
   claim if fails bad {
     next fails problem and problem == bad.problem and bad.number == @lines_read
   }
 
-  claim @lines_read == old @lines_read + 1 and @ended == old @ended
+  claim @lines_read == old @lines_read + 1
+    and @ended == old @ended
+    and @line.layout == old @line.layout
 
   @lines_read = @lines_read.checked_add(1) else line_count_overflowed()
   number = @lines_read
   if not @line.is_skipped() {
-    if @records.size == max_records { fail BadLine { problem: :toomany, number } }
-    record = @line.record() catch problem { fail BadLine { problem, number } }
-    @records.push(record)
+    if @entries.size == max_records { fail BadLine { problem: :toomany, number } }
+    entry = @line.entry() catch problem { fail BadLine { problem, number } }
+    @entries.push(entry)
   }
 
-  @line = Line.new()
+  @line = Line.new(@line.layout)
 }
 
 // This takes centuries of input to reach.

@@ -1,10 +1,13 @@
 import tasks
+import ./records { Record }
 
-fn parse(text: [u8]) -> List<Record> {
-  var parser = Parser.new()
+fn parse_as(layout: Layout, text: [u8]) -> List<Entry> {
+  var parser = Parser.new(layout)
   parser.feed(text)
   parser.finish()
 }
+
+fn parse(text: [u8]) -> List<Record> { parse_as(:one_lot, text).map(entry => entry.record) }
 
 const huge = "99999999999999999999999999"
 
@@ -82,6 +85,39 @@ test "data line 10001 is refused, whatever it holds" {
   expect parse(full + each("1,2,1", "x")) fails BadLine { problem: :toomany, number: 10_003 }
 }
 
+// What "1,2,1" spells, in this lot.
+fn entry_of(lot: Str) -> Entry {
+  Entry { lot, record: Record { time: 1000, tested: 2, germinated: 1 } }
+}
+
+test "a lot's name is kept as it's written, without the blanks around it" {
+  name = each("A", "007", "1.0", "PI-7", "W/2_b.1", "azAZ09", "x".repeat(32))
+  expect parse_as(:named_lots, "# lots\n \n \t{name}\t , 1,2,1\r\n{name},1,2,1")
+    == [entry_of(name), entry_of(name)]
+}
+
+test "any other name is malformed, whatever the numbers are" {
+  name = each("", " ", "PI 7", "a\tb", "a#", "a+", "a:", "@", "[", "`", "é", "a\r", "x".repeat(33))
+  expect parse_as(:named_lots, "{name},{each("1,2,1", "1,0,0", "1,2,3")}") fails BadLine {
+    problem: :malformed,
+    number: 1,
+  }
+}
+
+test "a line with a name has four fields" {
+  line = each("A", "A,", "A, ", "A,#", "1,2,1", "A,1,2", "A,1,2,", "A,1,2,1,", "A,B,1,2,1")
+  expect parse_as(:named_lots, line) fails BadLine { problem: :malformed, number: 1 }
+}
+
+test "the limits hold with names too, and count all lots together" {
+  expect parse_as(:named_lots, "A,20001,2,1") fails BadLine { problem: :range, number: 1 }
+  expect parse_as(:named_lots, "A,1,2,3") fails BadLine { problem: :count, number: 1 }
+  expect parse_as(
+    :named_lots,
+    "A,1,2,1\nB,1,2,1\n".repeat(5000) + each("C,1,2,1", "!"),
+  ) fails BadLine { problem: :toomany, number: 10_001 }
+}
+
 test "records read back as written, however the input is cut up" (
   written: List<Record>,
   has_cr: Bool,
@@ -92,9 +128,9 @@ test "records read back as written, however the input is cut up" (
   })
 
   text = lines.join(if has_cr { "\r\n" } else { "\n" })
-  var parser = Parser.new()
+  var parser = Parser.new(:one_lot)
   for chunk in text.bytes.chunks(1 + Int(extra_bytes)) { parser.feed(chunk) }
-  expect parser.finish() == written
+  expect parser.finish() == written.map(record => Entry { lot: "", record })
 }
 
 test "damaged input is read or refused, and never panics" (position: u8, byte: u8) {
@@ -104,10 +140,10 @@ test "damaged input is read or refused, and never panics" (position: u8, byte: u
 }
 
 // Reads `before`, 256 KB of `filler` and `after`, with only 64 KB of memory.
-fn parse_stretched(before: [u8], filler: u8, after: [u8]) -> List<Record> {
+fn parse_stretched(layout: Layout, before: [u8], filler: u8, after: [u8]) -> List<Entry> {
   tasks.isolated(limits: tasks.Limits { memory: 64 << 10 }, () => {
     chunk = List.filled(4096, filler)
-    var parser = Parser.new()
+    var parser = Parser.new(layout)
     parser.feed(before)
     for _ in 0..64 { parser.feed(chunk) }
     parser.feed(after)
@@ -116,23 +152,24 @@ fn parse_stretched(before: [u8], filler: u8, after: [u8]) -> List<Record> {
 }
 
 test "a comment may be larger than memory" {
-  expect parse_stretched("#", 'x', "\n1,2,1") == [Record { time: 1000, tested: 2, germinated: 1 }]
+  expect parse_stretched(:one_lot, "#", 'x', "\n1,2,1") == [entry_of("")]
 }
 
 test "skipped lines take no memory" {
-  expect parse_stretched("", '\n', "1,2,1") == [Record { time: 1000, tested: 2, germinated: 1 }]
+  expect parse_stretched(:one_lot, "", '\n', "1,2,1") == [entry_of("")]
 }
 
-// Past a few bytes, the length of a run makes no difference to what the spec makes of a line.
+// Past 32 bytes, the length of a run makes no difference to what the spec makes of a line.
 test "a run of any byte, anywhere in a line, may be larger than memory" {
-  line = " 1.5 ,20, 3\r\n".bytes
+  layout = each(Layout.all)
+  line = if layout is :one_lot { " 1.5 ,20, 3\r\n".bytes } else { " A1 ,1,2,1\n".bytes }
   at = each(0..=line.size)
   filler: u8 = each(' ', '\t', '0', '9', '.', ',', '#', '\r', 'x')
   (before, after) = (line[..at], line[at..])
-  expected = parse(concat([before, List.filled(30, filler), after])) catch bad {
-    expect parse_stretched(before, filler, after) fails BadLine(found) and found == bad
+  expected = parse_as(layout, concat([before, List.filled(40, filler), after])) catch bad {
+    expect parse_stretched(layout, before, filler, after) fails BadLine(found) and found == bad
     return
   }
 
-  expect parse_stretched(before, filler, after) == expected
+  expect parse_stretched(layout, before, filler, after) == expected
 }

@@ -3,41 +3,53 @@ part proofs/line
 
 import ./field { Field }
 import ./grammar
-import ./input { Problem }
-import ./records { Record }
+import ./input { Layout, Problem }
+import ./name { NameField }
+import ./records { Entry, Record }
 
 // What the line has been so far, or else which field of a data line is being read.
-type Place = blank | comment | time | tested | germinated
+type Place = blank | comment | lot | time | tested | germinated
 
 pub type Line {
+  pub readonly layout: Layout,
   place: Place = :blank,
+  lot: NameField = NameField.new(),
   time: Field = Field.new(),
   tested: Field = Field.new(),
   germinated: Field = Field.new(),
   pub readonly text: ProofOnly<List<u8>> = proof_only([]),  // All that has been added.
 }
   claim (@place is :blank) == is_blank(@text) and (@place is :comment) == is_comment(@text)
-  claim is_split_into(@text, @place, @time.text, @tested.text, @germinated.text)
+  claim is_named(@text, @layout, @place, @lot.text)
+  claim is_split_into(
+    numbers_part(@text, @layout),
+    @place,
+    @time.text,
+    @tested.text,
+    @germinated.text,
+  )
 
-pub fn Line.new() -> Line {
-  claim result.text == []
+pub fn Line.new(layout: Layout) -> Line {
+  claim result.text == [] and result.layout == layout
 
-  Line {}
+  Line { layout }
 }
 
 pub fn Line.add(edit self, byte: u8) {
-  claim @text == old @text + [byte]
+  claim @text == old @text + [byte] and @layout == old @layout
 
   proof first_mark_decides(@text, byte)
   if @place is :blank and byte is not ' ' | '\t' {
-    @place = if byte == '#' { :comment } else { :time }
+    @place = if byte == '#' { :comment } else if @layout is :named_lots { :lot } else { :time }
   }
 
   match @place {
     :comment => {}
-    :blank | :time => if byte == ',' { @place = :tested } else { @time.add(byte) }
+    :blank => if @layout is :named_lots { @lot.add(byte) } else { @time.add(byte) }
+    :lot => if byte == ',' { @place = :time } else { @lot.add(byte) }
+    :time => if byte == ',' { @place = :tested } else { @time.add(byte) }
     :tested => if byte == ',' { @place = :germinated } else { @tested.add(byte) }
-    :germinated => @germinated.add(byte)  // A third comma makes this field invalid.
+    :germinated => @germinated.add(byte)  // One more comma makes this field invalid.
   }
 
   @text = proof_only(@text + [byte])
@@ -49,14 +61,29 @@ pub fn Line.is_skipped(self) -> Bool {
   @place is :blank | :comment
 }
 
-// A number that's too large is refused by `check`, and so only after all three fields have passed
-// their grammar.
-pub fn Line.record(self) -> Record {
+pub fn Line.entry(self) -> Entry {
   proved require not @is_skipped()
 
   // A line is accepted exactly when the spec allows it, with the values that it spells. Otherwise
   // the error is the spec's.
-  spec content = grammar.trimmed(@text)
+  claim succeeds == (grammar.row_in(@text, @layout) succeeds)
+  claim if succeeds { grammar.row_of(result) == grammar.row_in(@text, @layout) }
+  claim if fails problem { grammar.row_in(@text, @layout) fails problem }
+
+  lot = match @layout {
+    :one_lot => ""
+    :named_lots => @lot.name() else fail Problem.malformed
+  }
+
+  Entry { lot, record: @record() }
+}
+
+// A number that's too large is refused by `check`, and so only after all the fields have passed
+// their grammar.
+fn Line.record(self) -> Record {
+  proved require not @is_skipped()
+
+  spec content = grammar.trimmed(numbers_part(@text, @layout))
   claim succeeds == (grammar.numbers_in(content) succeeds)
   claim if succeeds { grammar.numbers_of(result) == grammar.numbers_in(content) }
   claim if fails problem { grammar.numbers_in(content) fails problem }

@@ -23,21 +23,22 @@ spec fn text_read() -> [u8] {
 spec fn has_input_ended() -> Bool { last io.read_stdin_chunk returned none }
 
 // Stops reading at the first bad line.
-fn read_records() -> input.Records {
+fn read_records(layout: input.Layout) -> input.Entries {
   claim if succeeds {
-    has_input_ended() and grammar.is_read_as(text_read(), result)
+    has_input_ended() and grammar.is_read_as(text_read(), layout, result)
   }
 
-  claim if fails input.BadLine(bad) { grammar.is_refused_as(text_read(), bad) }
+  claim if fails input.BadLine(bad) { grammar.is_refused_as(text_read(), layout, bad) }
   claim if fails input.BadLine(bad) {
-    has_input_ended() or every unread: [u8] { grammar.is_refused_as(text_read() + unread, bad) }
+    has_input_ended()
+      or every unread: [u8] { grammar.is_refused_as(text_read() + unread, layout, bad) }
   }
 
   claim (fails io.Error(_)) == (io.read_stdin_chunk failed _)
 
-  var parser = input.Parser.new()
+  var parser = input.Parser.new(layout)
   while io.read_stdin_chunk() is some(chunk) {
-    invariant parser.is_consistent() and parser.text() == text_read()
+    invariant parser.is_consistent() and parser.text() == text_read() and parser.layout == layout
 
     parser.feed(chunk)
   }
@@ -76,7 +77,8 @@ fn run() {
     }
   }
 
-  claim every read_records returned lines {
+  claim every read_records returned entries {
+    lines = entries.map(entry => entry.record)
     (fails Failure { exit_code: 3, message: "empty" }) == lines.is_empty()
       and (fails Failure { exit_code: 4, message: "times" })
         == (not lines.is_empty() and not records.has_two_times(lines))
@@ -85,8 +87,8 @@ fn run() {
   }
 
   // With a finite fit, all that's left to go wrong is the search or the output.
-  claim every read_records returned lines {
-    not records.has_overlap(lines)
+  claim every read_records returned entries {
+    not records.has_overlap(entries.map(entry => entry.record))
       or succeeds
       or (fails Failure { exit_code: 4, message: "nonconvergence" })
       or (fails Failure { exit_code: 1, .. })
@@ -99,7 +101,7 @@ fn run() {
 
   // All that's printed is one report, on those lines and with the options that were asked for.
   claim before probit.fit_lines(fitted) {
-    any read_records returned lines { fitted == lines }
+    any read_records returned entries { fitted == entries.map(entry => entry.record) }
   }
 
   claim before report.render(fit, asked) {
@@ -119,7 +121,7 @@ fn run() {
   asked = options.parse(Env.args().map(argument => "{argument}"))
     else fail Failure { exit_code: 2, message: "usage" }
 
-  lines = read_records() catch e {
+  entries = read_records(:one_lot) catch e {
     match e {
       input.BadLine(bad) => fail Failure {
         exit_code: 3,
@@ -129,9 +131,11 @@ fn run() {
     }
   }
 
-  if lines.is_empty() { fail Failure { exit_code: 3, message: "empty" } }
+  if entries.is_empty() { fail Failure { exit_code: 3, message: "empty" } }
 
-  fit = probit.fit_lines(lines) catch no_fit { fail Failure { exit_code: 4, message: no_fit.name } }
+  fit = probit.fit_lines(entries.map(entry => entry.record)) catch no_fit {
+    fail Failure { exit_code: 4, message: no_fit.name }
+  }
 
   io.write_stdout(report.render(fit, asked)) catch cause {
     fail Failure { exit_code: 1, message: "output {cause.unquoted()}" }

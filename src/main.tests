@@ -261,14 +261,14 @@ fn records_of(lot: Lot) -> List<records.Record> {
 
 // The report for these data lines, or the word for why they have no fit.
 fn outcome(lines: [records.Record], asked: Options) -> Text {
-  var parser = input.Parser.new()
+  var parser = input.Parser.new(:one_lot)
   for line in lines {
     parser.feed(
       "{line.time / 1000}.{(line.time % 1000).zero_pad(3)},{line.tested},{line.germinated}\n"
     )
   }
 
-  parsed = parser.finish()
+  parsed = parser.finish().map(entry => entry.record)
   fit = probit.fit_lines(parsed) catch no_fit { return no_fit.name }
   report.render(fit, asked)
 }

@@ -9,8 +9,11 @@ pub const max_records = 10_000
 pub type Time = Int where 0 <= it <= max_time
 pub type Tested = Int where 1 <= it <= max_tested
 
-// One data line.
+// The numbers of one data line.
 pub data Record { time: Time, tested: Tested, germinated: Int } where 0 <= germinated <= tested
+
+// One data line. The lot's name is empty if the input names no lots.
+pub data Entry { lot: Text, record: Record }
 
 // All the data lines of one time, added up.
 pub data Group { time: Time, tested: Int, germinated: Int }

@@ -10,18 +10,20 @@ proof fn one_more_line(text: [u8], line: [u8]) {
   claim (text + line + ['\n']).line_list() == text.line_list() + [without_cr(line)]
 }
 
-proof fn later_lines_change_nothing(lines: [[u8]], later: [[u8]]) {
+proof fn later_lines_change_nothing(lines: [[u8]], later: [[u8]], layout: Layout) {
   decreases later.size
-  claim if grammar.data_in_lines(lines) fails refusal {
-    grammar.data_in_lines(lines + later) fails refusal
+  claim if grammar.data_in_lines(lines, layout) fails refusal {
+    grammar.data_in_lines(lines + later, layout) fails refusal
   }
 
-  if later.size > 0 { later_lines_change_nothing(lines, later[..later.size - 1]) }
+  if later.size > 0 {
+    later_lines_change_nothing(lines, later[..later.size - 1], layout)
+  }
 }
 
-proof fn first_bad_line_decides(text: [u8], more: [u8], bad: BadLine) {
-  require is_whole_lines(text), grammar.is_refused_as(text, bad)
-  claim grammar.is_refused_as(text + more, bad)
+proof fn first_bad_line_decides(text: [u8], more: [u8], layout: Layout, bad: BadLine) {
+  require is_whole_lines(text), grammar.is_refused_as(text, layout, bad)
+  claim grammar.is_refused_as(text + more, layout, bad)
 
-  later_lines_change_nothing(text.line_list(), more.line_list())
+  later_lines_change_nothing(text.line_list(), more.line_list(), layout)
 }

@@ -7,6 +7,20 @@ spec fn is_blank(text: [u8]) -> Bool { grammar.trimmed(text).size == 0 }
 
 spec fn is_comment(text: [u8]) -> Bool { not is_blank(text) and grammar.trimmed(text)[0] == '#' }
 
+// Whether the name is the text up to its first comma, if lines have names.
+spec fn is_named(text: [u8], layout: Layout, place: Place, name: [u8]) -> Bool {
+  match layout {
+    :one_lot => place is not :lot
+    :named_lots => place is :comment
+      or (name == text.cut(',').0 and (place is :blank | :lot) == (text.cut(',').1 is none))
+  }
+}
+
+// The text after the name and its comma.
+spec fn numbers_part(text: [u8], layout: Layout) -> [u8] {
+  if layout is :one_lot { text } else { text.cut(',').1 else [] }
+}
+
 // Whether the fields are the text, cut at its first two commas.
 spec fn is_split_into(
   text: [u8],
@@ -17,7 +31,7 @@ spec fn is_split_into(
 ) -> Bool {
   not time.has(',') and not tested.has(',') and match place {
     :comment => true
-    :blank | :time => text == time and tested == [] and germinated == []
+    :blank | :lot | :time => text == time and tested == [] and germinated == []
     :tested => text == time + [','] + tested and germinated == []
     :germinated => text == time + [','] + tested + [','] + germinated
   }
@@ -57,7 +71,7 @@ proof fn three_parts(first: [u8], second: [u8], third: [u8]) {
 proof fn fields_are_the_parts(line: Line) {
   require line.place is not :comment
 
-  spec parts = grammar.trimmed(line.text).parts(',')
+  spec parts = grammar.trimmed(numbers_part(line.text, line.layout)).parts(',')
   claim if parts.size == 3 {
     grammar.trimmed(parts[0]) == grammar.trimmed(line.time.text)
       and grammar.trimmed(parts[1]) == grammar.trimmed(line.tested.text)
