@@ -171,10 +171,29 @@ pub fn has_finite_fit(groups: [Group]) -> Bool {
   claim result == (germinated_precedes_failed(groups) and failed_precedes_germinated(groups))
   claim never panics
 
-  germinated_times = groups.filter(group => group.germinated > 0).map(group => group.time)
-  failed_times = groups.filter(group => group.failed() > 0).map(group => group.time)
-  starts_before_end(germinated_times, failed_times)
-    and starts_before_end(failed_times, germinated_times)
+  has_decline(groups) and has_rise(groups)
+}
+
+// Whether some germinated seed is earlier than a failed one.
+pub fn has_decline(groups: [Group]) -> Bool {
+  claim result == germinated_precedes_failed(groups)
+
+  starts_before_end(germinated_times(groups), failed_times(groups))
+}
+
+// Whether some failed seed is earlier than a germinated one.
+pub fn has_rise(groups: [Group]) -> Bool {
+  claim result == failed_precedes_germinated(groups)
+
+  starts_before_end(failed_times(groups), germinated_times(groups))
+}
+
+fn germinated_times(groups: [Group]) -> List<Time> {
+  groups.filter(group => group.germinated > 0).map(group => group.time)
+}
+
+fn failed_times(groups: [Group]) -> List<Time> {
+  groups.filter(group => group.failed() > 0).map(group => group.time)
 }
 
 // Whether both have a time, and the least of `early` is below the greatest of `late`.
