@@ -8,7 +8,7 @@ import ./regression { Covariance, Line }
 const max_steps = 1000
 const max_halvings = 100
 
-const step_tolerance = 1e-5  // In η, which rounding can move by 4e-7 far from a tight cluster.
+pub const step_tolerance = 1e-5  // In η, which rounding can move by 4e-7 far from a tight cluster.
 const likelihood_tolerance = 1e-12
 
 // The cases are named as the spec's error words.
@@ -123,16 +123,16 @@ fn log_likelihood(line: Line, groups: [Group]) -> F64 {
 }
 
 // How each group's log likelihood changes with its η.
-type Derivatives {
-  times: List<F64> = [],
-  scores: List<F64> = [],      // The first derivative.
-  curvatures: List<F64> = [],  // Minus the second derivative.
-  weights: List<F64> = [],     // The expected curvature, which is R6's w.
+pub type Derivatives {
+  pub readonly times: List<F64> = [],
+  pub readonly scores: List<F64> = [],      // The first derivative.
+  pub readonly curvatures: List<F64> = [],  // Minus the second derivative.
+  pub readonly weights: List<F64> = [],     // The expected curvature, which is R6's w.
 }
   claim @scores.size == @times.size and @curvatures.size == @times.size
   claim @weights.size == @times.size
 
-fn Derivatives.at(line: Line, groups: [Group]) -> Derivatives {
+pub fn Derivatives.at(line: Line, groups: [Group]) -> Derivatives {
   var all = Derivatives {}
   for group in groups {
     eta = line.at(F64(group.time))

@@ -27,11 +27,11 @@ pub fn Line.rescaled(self, factor: F64) -> Line {
   Line { origin: @origin / factor, level: @level, slope: @slope * factor }
 }
 
-// The variances of a line's level at `origin` and of its slope, and their covariance.
-pub data Covariance { origin: F64, level: F64, cross: F64, slope: F64 }
+// Σ w, Σ w·d and Σ w·d², where d is a time's distance from `origin`.
+pub data Moments { origin: F64, total: F64, first: F64, second: F64 }
 
-// The inverse of the information Σ w·(1, t)ᵀ(1, t), for times that are whole numbers.
-pub fn Covariance.of(times: [F64], weights: [F64]) -> Covariance {
+// The times must be whole numbers. If all the weights are zero, only `total` has a meaning.
+pub fn Moments.of(times: [F64], weights: [F64]) -> Moments {
   require times.size == weights.size
 
   // With the origin on a whole or half number, distances are exact, and symmetric data give a level
@@ -39,13 +39,40 @@ pub fn Covariance.of(times: [F64], weights: [F64]) -> Covariance {
   total = math.exact_sum(weights)
   origin = (2.0 * math.exact_dot(times, weights) / total).round() / 2.0
   distances = times.map(time => time - origin)
-  first_moment = math.exact_dot(distances, weights)
-  second_moment = math.exact_dot(distances.map(distance => distance * distance), weights)
-  determinant = total * second_moment - first_moment * first_moment
+  Moments {
+    origin,
+    total,
+    first: math.exact_dot(distances, weights),
+    second: math.exact_dot(distances.map(distance => distance * distance), weights),
+  }
+}
+
+// How far the weighted mean time is past the origin.
+fn Moments.offset(self) -> F64 { @first / @total }
+
+// Σ w·(t − mean)², which is the information on a slope when the level is free.
+pub fn Moments.spread(self) -> F64 { @second - @offset() * @first }
+
+// Σ score·(t − mean), which is the gradient by a slope when the level is free.
+pub fn Moments.torque(self, times: [F64], scores: [F64]) -> F64 {
+  require times.size == scores.size
+
+  math.exact_dot(times.map(time => time - @origin), scores) - @offset() * math.exact_sum(scores)
+}
+
+// The variances of a line's level at `origin` and of its slope, and their covariance.
+pub data Covariance { origin: F64, level: F64, cross: F64, slope: F64 }
+
+// The inverse of the information Σ w·(1, t)ᵀ(1, t), for times that are whole numbers.
+pub fn Covariance.of(times: [F64], weights: [F64]) -> Covariance {
+  require times.size == weights.size
+
+  Moments { origin, total, first, second } = Moments.of(times, weights)
+  determinant = total * second - first * first
   Covariance {
     origin,
-    level: second_moment / determinant,
-    cross: -first_moment / determinant,
+    level: second / determinant,
+    cross: -first / determinant,
     slope: total / determinant,
   }
 }

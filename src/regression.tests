@@ -6,6 +6,14 @@ test "the covariance is the inverse of the information" {
   expect covariance.slope.is_near(4.0 / 27.0, 1e-15)
 }
 
+test "spread and torque are taken about the weighted mean" {
+  // The mean is 7/4.
+  times = [0.0, 1.0, 3.0]
+  moments = Moments.of(times, [1.0, 1.0, 2.0])
+  expect moments.spread() == 27.0 / 4.0
+  expect moments.torque(times, [4.0, 0.0, 8.0]) == 3.0
+}
+
 test "a step recovers a line from its weighted values, even in a distant cluster" {
   start = each(0.0, 19_999_990.0)
   times = [start, start + 1.0, start + 3.0]
