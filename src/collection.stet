@@ -3,6 +3,11 @@ import ./records { Entry, Group, Record, max_records }
 
 pub data Lot { name: Text, groups: List<Group> }
 
+// What the fit needs of a lot.
+pub spec fn Lot.is_well_formed(self) -> Bool {
+  @groups.size > 0 and records.is_in_time_order(@groups) and records.is_within_seed_limit(@groups)
+}
+
 // One lot's data lines.
 pub spec fn records_of(entries: [Entry], name: Str) -> [Record] {
   entries.filter(entry => entry.lot == name).map(entry => entry.record)
@@ -23,6 +28,8 @@ pub fn gather(entries: [Entry]) -> List<Lot> {
   }
 
   claim every lot in result { lot.groups == records.merge(records_of(entries, lot.name)) }
+
+  claim every lot in result { lot.is_well_formed() }
 
   by_name = entries.group_by(entry => entry.lot)
   by_name.keys().sorted().map(name => {

@@ -54,14 +54,20 @@ pub fn fit(groups: [Group]) -> Fit {
   if not records.has_finite_fit(groups) { fail NoFit.separated }
 
   line = most_likely_line(groups)
-  covariance = Derivatives.at(line, groups).covariance()
+  Fit.of(line, Derivatives.at(line, groups).covariance(), groups, groups.size - 2)
+}
+
+// The line and its covariance are in ticks.
+pub fn Fit.of(line: Line, covariance: Covariance, groups: [Group], degrees_of_freedom: Int) -> Fit {
+  proved require records.is_within_seed_limit(groups)
+
   unit = F64(ticks_per_unit)
   Fit {
     line: line.about(covariance.origin).rescaled(unit),
     covariance: covariance.rescaled(unit),
     mean_time: mean_time(groups) / unit,
     deviance: deviance(line, groups),
-    degrees_of_freedom: groups.size - 2,
+    degrees_of_freedom,
   }
 }
 
@@ -159,7 +165,7 @@ fn Derivatives.newton_step(self) -> Line {
 fn Derivatives.covariance(self) -> Covariance { Covariance.of(@times, @weights) }
 
 // R7.
-fn deviance(line: Line, groups: [Group]) -> F64 {
+pub fn deviance(line: Line, groups: [Group]) -> F64 {
   terms = groups.map(group => {
     eta = line.at(F64(group.time))
     deviance_term(group.germinated, group.tested, eta)

@@ -77,6 +77,17 @@ pub fn Covariance.of(times: [F64], weights: [F64]) -> Covariance {
   }
 }
 
+// The covariance of a line whose slope has this variance, because other lines share it (R17). The
+// line's value at the weighted mean time is independent of the slope.
+pub fn Moments.covariance(self, slope_variance: F64) -> Covariance {
+  Covariance {
+    origin: @origin,
+    level: 1.0 / @total + @offset() * @offset() * slope_variance,
+    cross: -@offset() * slope_variance,
+    slope: slope_variance,
+  }
+}
+
 // The variance of the line's value at a time.
 pub fn Covariance.at(self, time: F64) -> F64 {
   distance = time - @origin

@@ -14,6 +14,14 @@ test "spread and torque are taken about the weighted mean" {
   expect moments.torque(times, [4.0, 0.0, 8.0]) == 3.0
 }
 
+test "a line that shares its slope with no other has the usual covariance" {
+  (times, weights) = ([0.0, 1.0, 3.0], [1.0, 1.0, 2.0])
+  moments = Moments.of(times, weights)
+  time = each(0.0, 1.0, 5.0)
+  expected = Covariance.of(times, weights).at(time)
+  expect moments.covariance(1.0 / moments.spread()).at(time).is_near(expected, 1e-15)
+}
+
 test "a step recovers a line from its weighted values, even in a distant cluster" {
   start = each(0.0, 19_999_990.0)
   times = [start, start + 1.0, start + 3.0]

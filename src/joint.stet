@@ -1,0 +1,129 @@
+// Fits the lots of a collection together (R14 to R19).
+import math
+import ./collection { Lot }
+import ./probit { Derivatives, Fit, NoFit }
+import ./records { Entry, ticks_per_unit }
+import ./regression { Line, Moments }
+import ./slope
+
+const least_weight = 1e-6  // R19.
+
+// A lot's `Fit` has the degrees of freedom of the whole collection.
+pub type Outcome = all_germinated | none_germinated | undetermined(deviance: F64) | fitted(Fit)
+
+pub data LotFit { name: Text, outcome: Outcome }
+
+// This is in the input's time unit.
+pub data JointFit { slope: F64, slope_variance: F64, degrees_of_freedom: Int, lots: List<LotFit> }
+
+// R18.
+pub fn JointFit.deviance(self) -> F64 {
+  math.exact_sum(@lots.map(lot => match lot.outcome {
+    :fitted(fit) => fit.deviance
+    :undetermined(deviance) => deviance
+    :all_germinated | :none_germinated => 0.0
+  }))
+}
+
+// Fits the data lines, which may be in any order.
+pub fn fit_entries(entries: [Entry]) -> JointFit {
+  require entries.size <= records.max_records
+
+  // R15, from the lines themselves.
+  claim (fails :times) == not collection.has_two_times(entries)
+  claim (fails :separated)
+    == (collection.has_two_times(entries) and not collection.has_overlap(entries))
+
+  // The fit depends on nothing but the gathered lots, which P8 needs.
+  claim if succeeds {
+    fit(collection.gather(entries)) returns same and identical(result, same)
+  }
+
+  claim if fails no_fit { fit(collection.gather(entries)) fails no_fit }
+
+  fit(collection.gather(entries))
+}
+
+pub fn fit(lots: [Lot]) -> JointFit {
+  proved require every lot in lots { lot.is_well_formed() }
+
+  claim (fails :times) == every lot in lots { lot.groups.size < 2 }
+  claim (fails :separated)
+    == ((any lot in lots { lot.groups.size >= 2 }) and not collection.has_finite_fit(lots))
+
+  // Every lot is listed once, and is set aside just if its seeds call for that.
+  claim if succeeds { result.lots.size == lots.size }
+  claim if succeeds {
+    every i in 0..lots.size { is_listing_of(result.lots[i], lots[i]) }
+  }
+
+  if lots.all(lot => lot.groups.size < 2) { fail NoFit.times }
+  if not collection.has_finite_fit(lots) { fail NoFit.separated }
+
+  remaining = lots.filter(lot => not lot.is_set_aside())
+  if remaining is [only] { return with_one_fit(lots, probit.fit(only.groups)) }
+
+  found = slope.most_likely(remaining)
+  variance = 1.0 / math.exact_sum(remaining.map(lot => information(found, lot)))
+  degrees_of_freedom = remaining.sum(lot => lot.groups.size - 1) - 1
+  unit = F64(ticks_per_unit)
+  JointFit {
+    slope: found * unit,
+    slope_variance: variance * unit * unit,
+    degrees_of_freedom,
+    lots: lots.map(lot => LotFit {
+      name: lot.name,
+      outcome: set_aside(lot) else lot_outcome(lot, found, variance, degrees_of_freedom),
+    }),
+  }
+}
+
+spec fn is_listing_of(listed: LotFit, lot: Lot) -> Bool {
+  listed.name == lot.name
+    and (listed.outcome is :all_germinated)
+      == (every group in lot.groups { group.germinated == group.tested })
+    and (listed.outcome is :none_germinated) == every group in lot.groups { group.germinated == 0 }
+}
+
+// A lot that shares its slope with no other keeps the fit that it has without `--lots`, since
+// another search could round a last digit the other way (P7).
+fn with_one_fit(lots: [Lot], alone: Fit) -> JointFit {
+  JointFit {
+    slope: alone.line.slope,
+    slope_variance: alone.covariance.slope,
+    degrees_of_freedom: alone.degrees_of_freedom,
+    lots: lots.map(lot => LotFit { name: lot.name, outcome: set_aside(lot) else :fitted(alone) }),
+  }
+}
+
+fn set_aside(lot: Lot) -> Outcome? {
+  if not lot.has_failed() { return :all_germinated }
+  if not lot.has_germinated() { return :none_germinated }
+  none
+}
+
+fn weights_at(line: Line, lot: Lot) -> Moments {
+  derivatives = Derivatives.at(line, lot.groups)
+  Moments.of(derivatives.times, derivatives.weights)
+}
+
+// What a lot adds to the expected information on the slope, once its own level is allowed for.
+fn information(shared_slope: F64, lot: Lot) -> F64 {
+  weights = weights_at(slope.best_line(shared_slope, lot.groups), lot)
+  if weights.total == 0.0 { 0.0 } else { weights.spread() }
+}
+
+// The slope and its variance are in ticks.
+fn lot_outcome(
+  lot: Lot,
+  shared_slope: F64,
+  slope_variance: F64,
+  degrees_of_freedom: Int,
+) -> Outcome {
+  proved require lot.is_well_formed()
+
+  line = slope.best_line(shared_slope, lot.groups)
+  weights = weights_at(line, lot)
+  if weights.total < least_weight { return :undetermined(probit.deviance(line, lot.groups)) }
+  :fitted(Fit.of(line, weights.covariance(slope_variance), lot.groups, degrees_of_freedom))
+}
