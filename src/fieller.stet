@@ -9,6 +9,8 @@ pub table Confidence | percent: Str | z: F64 {
   ninety_nine        | "99"         | 2.5758293035489004
 }
 
+const edge_width = 1e-9  // R10.
+
 // The viability, in percent, at which a lot is regenerated.
 pub type Standard = Int where 1 <= it <= 99
 
@@ -28,8 +30,17 @@ pub fn half_life(fit: Fit) -> F64? {
   line.origin - line.level / line.slope
 }
 
+// Whether P > 0, once R10 has replaced a P that's on the edge (R11).
+pub fn is_significant(slope: F64, variance: F64, confidence: Confidence) -> Bool {
+  z2 = confidence.z * confidence.z
+  slope * slope - z2 * variance > edge_width * z2 * variance
+}
+
 // The set where P·u² + 2Q·u + R ≤ 0, with the time u measured from the fit's origin.
 pub fn interval(fit: Fit, confidence: Confidence) -> Interval {
+  claim (result is :bounded(_, _))
+    == is_significant(fit.line.slope, fit.covariance.slope, confidence)
+
   a = fit.line.level
   b = fit.line.slope
   v = fit.covariance
@@ -41,7 +52,7 @@ pub fn interval(fit: Fit, confidence: Confidence) -> Interval {
     z2 * (a * a * v.slope - 2.0 * a * b * v.cross + v.level * p + z2 * v.cross * v.cross)
 
   // R10 replaces P in x, which is measured from the mean time. Here, that adds change·(u − mean)².
-  edge = 1e-9 * z2 * v.slope
+  edge = edge_width * z2 * v.slope
   if p.abs() <= edge {
     change = -edge - p
     mean = fit.mean_time - fit.line.origin
@@ -51,13 +62,14 @@ pub fn interval(fit: Fit, confidence: Confidence) -> Interval {
     r += change * mean * mean
   }
 
-  if p < 0.0 and discriminant <= 0.0 { return :all }
+  is_bounded = is_significant(b, v.slope, confidence)
+  if not is_bounded and discriminant <= 0.0 { return :all }
 
   // The roots, in the form that never subtracts nearly equal numbers.
   numerator = -(q + discriminant.sqrt().copysign(q))
   far = fit.line.origin + numerator / p
   near = fit.line.origin + r / numerator
-  if p > 0.0 {
+  if is_bounded {
     :bounded(min(near, far), max(near, far))
   } else {
     :outside(min(near, far), max(near, far))

@@ -1,12 +1,14 @@
 // Reads germination counts from standard input, and prints their probit fit and half-life.
 import io
 import system
+import ./collection
 import ./grammar
 import ./input
 import ./options
 import ./probit
 import ./records
 import ./report
+import ./joint
 
 // `message` follows "error: " on standard error.
 type Failure { exit_code: u8, message: Text }
@@ -55,6 +57,22 @@ spec fn error_word(problem: input.Problem) -> [u8] {
   }
 }
 
+// R3, or with `--lots`, R15.
+spec fn has_two_times(entries: [records.Entry], layout: input.Layout) -> Bool {
+  match layout {
+    :one_lot => records.has_two_times(entries.map(entry => entry.record))
+    :named_lots => collection.has_two_times(entries)
+  }
+}
+
+// R4, or with `--lots`, R15.
+spec fn has_overlap(entries: [records.Entry], layout: input.Layout) -> Bool {
+  match layout {
+    :one_lot => records.has_overlap(entries.map(entry => entry.record))
+    :named_lots => collection.has_overlap(entries)
+  }
+}
+
 fn run() {
   // The arguments that are parsed are all those of the command line.
   claim before options.parse(arguments) {
@@ -63,7 +81,9 @@ fn run() {
 
   // Input is read once, unless the arguments are wrong.
   claim (fails Failure { exit_code: 2, message: "usage" }) == (options.parse returned none)
-  claim before read_records { options.parse returned some(_) and read_records never called }
+  claim before read_records(layout) {
+    (any options.parse returned parsed { parsed?.layout == layout }) and read_records never called
+  }
 
   claim options.parse returned none or read_records called
   claim never uses Stdin except [read_records]
@@ -77,31 +97,36 @@ fn run() {
     }
   }
 
-  claim every read_records returned entries {
-    lines = entries.map(entry => entry.record)
-    (fails Failure { exit_code: 3, message: "empty" }) == lines.is_empty()
+  claim every read_records(layout) returned entries {
+    (fails Failure { exit_code: 3, message: "empty" }) == entries.is_empty()
       and (fails Failure { exit_code: 4, message: "times" })
-        == (not lines.is_empty() and not records.has_two_times(lines))
+        == (not entries.is_empty() and not has_two_times(entries, layout))
       and (fails Failure { exit_code: 4, message: "separated" })
-        == (records.has_two_times(lines) and not records.has_overlap(lines))
+        == (has_two_times(entries, layout) and not has_overlap(entries, layout))
   }
 
   // With a finite fit, all that's left to go wrong is the search or the output.
-  claim every read_records returned entries {
-    not records.has_overlap(entries.map(entry => entry.record))
+  claim every read_records(layout) returned entries {
+    not has_overlap(entries, layout)
       or succeeds
       or (fails Failure { exit_code: 4, message: "nonconvergence" })
       or (fails Failure { exit_code: 1, .. })
   }
 
   claim (fails Failure { exit_code: 4, message: "nonconvergence" })
-    == (probit.fit_lines failed :nonconvergence)
+    == ((probit.fit_lines failed :nonconvergence) or (joint.fit_entries failed :nonconvergence))
   claim (fails Failure { exit_code: 1, .. })
     == ((read_records failed io.Error(_)) or (io.write_stdout failed _))
 
   // All that's printed is one report, on those lines and with the options that were asked for.
   claim before probit.fit_lines(fitted) {
-    any read_records returned entries { fitted == entries.map(entry => entry.record) }
+    any read_records(layout) returned entries {
+      layout is :one_lot and fitted == entries.map(entry => entry.record)
+    }
+  }
+
+  claim before joint.fit_entries(fitted) {
+    any read_records(layout) returned entries { layout is :named_lots and fitted == entries }
   }
 
   claim before report.render(fit, asked) {
@@ -109,8 +134,15 @@ fn run() {
       and any probit.fit_lines returned found { identical(found, fit) }
   }
 
+  claim before report.render_lots(fit, asked) {
+    options.parse returned some(asked)
+      and any joint.fit_entries returned found { identical(found, fit) }
+  }
+
   claim before io.write_stdout(bytes) {
-    io.write_stdout never called and any report.render returned text { bytes == text.bytes }
+    io.write_stdout never called
+      and ((any report.render returned text { bytes == text.bytes })
+        or any report.render_lots returned text { bytes == text.bytes })
   }
 
   claim succeeds == (io.write_stdout returned _)
@@ -121,7 +153,7 @@ fn run() {
   asked = options.parse(Env.args().map(argument => "{argument}"))
     else fail Failure { exit_code: 2, message: "usage" }
 
-  entries = read_records(:one_lot) catch e {
+  entries = read_records(asked.layout) catch e {
     match e {
       input.BadLine(bad) => fail Failure {
         exit_code: 3,
@@ -133,11 +165,14 @@ fn run() {
 
   if entries.is_empty() { fail Failure { exit_code: 3, message: "empty" } }
 
-  fit = probit.fit_lines(entries.map(entry => entry.record)) catch no_fit {
+  text = match asked.layout {
+    :one_lot => report.render(probit.fit_lines(entries.map(entry => entry.record)), asked)
+    :named_lots => report.render_lots(joint.fit_entries(entries), asked)
+  } catch no_fit {
     fail Failure { exit_code: 4, message: no_fit.name }
   }
 
-  io.write_stdout(report.render(fit, asked)) catch cause {
+  io.write_stdout(text) catch cause {
     fail Failure { exit_code: 1, message: "output {cause.unquoted()}" }
   }
 }

@@ -194,6 +194,60 @@ test "a flat line has no time at a standard, and can't exclude its own level" wi
   expect_report("--standard {standard}", "0,40,30\n10,40,30\n", expected)
 }
 
+test "two lots share one slope" with scenarios {
+  text = "B,0,100,95\nA,0,100,90\nA,10,100,50\nB,10,100,70\nA,20,100,10\nB,20,100,22\n"
+  expected = """
+    trend falling
+    slope -0.12546353 se 0.00865834
+    deviance 0.335 df 3
+    lot A deviance 0.050 intercept 1.254635 se 0.122318 half-life 10.000 interval bounded 8.638 11.362
+    lot B deviance 0.285 intercept 1.740617 se 0.139096 half-life 13.873 interval bounded 12.499 15.301
+    """
+  expect_report("--lots", text, expected)
+}
+
+test "a collection with a standard, and lots that can't be fitted alone" with scenarios {
+  text = "# wheat, cold room\nPI-7,0,100,98\npi-7, 0 ,50,50\n10,0,200,190\n"
+    + "PI-7,10,50,44\r\n9,5,100,93\n10,12.5,100,81\nPI-7,10.0,50,46\nPI-7,20,100,71\n"
+    + "10,25,100,55\npi-7,15,50,50\nW/2_b.1,30,25,0\nX,0,100,100\nX,20,50,46"
+  expected = """
+    trend falling
+    slope -0.06485766 se 0.00668187
+    deviance 1.382 df 4
+    lot 10 deviance 0.280 intercept 1.700269 se 0.125254 half-life 26.215 interval bounded 23.625 29.511 standard 85 time 10.235 interval bounded 7.914 12.316
+    lot 9 deviance 0.000 intercept 1.800079 se 0.192943 half-life 27.754 interval bounded 22.128 34.726 standard 85 time 11.774 interval bounded 6.944 17.005
+    lot PI-7 deviance 0.473 intercept 1.902803 se 0.133840 half-life 29.338 interval bounded 26.111 33.484 standard 85 time 13.358 interval bounded 10.847 15.844
+    lot W/2_b.1 none-germinated
+    lot X deviance 0.628 intercept 2.762400 se 0.269020 half-life 42.592 interval bounded 35.615 51.095 standard 85 time 26.612 interval bounded 20.379 33.426
+    lot pi-7 all-germinated
+    """
+  expect_report("--standard 85 --lots --conf 90", text, expected)
+}
+
+test "a falling lot and a rising one have a shared fit, and large deviances" with scenarios {
+  text = "up,0,20,0\nup,10,20,6\ndown,0,40,40\ndown,10,40,12\n"
+  expected = """
+    trend falling
+    slope -0.11496123 se 0.02729502
+    deviance 44.774 df 1
+    lot down deviance 16.990 intercept 1.063513 se 0.225596 half-life 9.251 interval bounded 6.609 13.671
+    lot up deviance 27.784 intercept -0.461098 se 0.258387 half-life -4.011 interval bounded -12.160 0.348
+    """
+  expect_report("--lots", text, expected)
+}
+
+test "a lot whose decline falls between two distant tests is undetermined" with scenarios {
+  text = "A,0,100,90\nA,10,100,50\nA,20,100,10\nB,0,50,50\nB,200,50,0\n"
+  expected = """
+    trend falling
+    slope -0.12815516 se 0.01208741
+    deviance 0.000 df 2
+    lot A deviance 0.000 intercept 1.281552 se 0.148930 half-life 10.000 interval bounded 8.646 11.354
+    lot B deviance 0.000 undetermined
+    """
+  expect_report("--lots", text, expected)
+}
+
 test "each failure has its word and its exit code" with scenarios {
   (arguments, text, exit_code, message) = each(
     ("", "0,10,10\n10,10,5\n20,10,0\n", 4, "separated"),
@@ -205,6 +259,12 @@ test "each failure has its word and its exit code" with scenarios {
     ("", "0,10,9\n20000.001,10,5\n", 3, "range line 2"),
     ("--conf 80", "", 2, "usage"),
     ("", "", 3, "empty"),
+    ("--lots", "A,0,10,10\nA,10,10,5\nB,20,10,6\nB,30,10,0\n", 4, "separated"),
+    ("--lots", "A,0,100,90\nB,10,100,50\nC,20,100,10\nA,0.0,50,44\n", 4, "times"),
+    ("--lots", "A,0,100,90\n\nPI 7,10,100,101\n", 3, "malformed line 3"),
+    ("--lots", "0,100,90\n10,100,50\n", 3, "malformed line 1"),
+    ("", "A,0,100,90\nA,10,100,50\n", 3, "malformed line 1"),
+    ("--lots", "# nothing yet\n", 3, "empty"),
   )
   expect_error(arguments, text, exit_code, message)
 }

@@ -1,7 +1,12 @@
 // The command line.
 import ./fieller { Confidence, Standard }
+import ./input { Layout }
 
-pub data Options { confidence: Confidence = :ninety_five, standard: Standard? = none }
+pub data Options {
+  confidence: Confidence = :ninety_five,
+  standard: Standard? = none,
+  layout: Layout = :one_lot,
+}
 
 // Returns none for a usage error.
 pub fn parse(arguments: [Text]) -> Options? {
@@ -24,6 +29,10 @@ pub fn parse(arguments: [Text]) -> Options? {
       ["--standard", percent, ..] => {
         options.standard = try parse_standard(percent)
         at += 2
+      }
+      ["--lots", ..] => {
+        options.layout = :named_lots
+        at += 1
       }
       else => return none
     }
@@ -57,13 +66,15 @@ spec fn is_allowed(arguments: [Text], at: Int) -> Bool {
   word = arguments[at]
   if at > 0 and arguments[at - 1] == "--conf" { return word is "90" | "95" | "99" }
   if at > 0 and arguments[at - 1] == "--standard" { return is_standard(word.bytes) }
-  not arguments[..at].has(word) and word is "--conf" | "--standard" and at + 1 < arguments.size
+  not arguments[..at].has(word)
+    and (word == "--lots" or (word is "--conf" | "--standard" and at + 1 < arguments.size))
 }
 
 // Each option has the value that follows its name, or else its default.
 spec fn is_named_by(options: Options, arguments: [Text]) -> Bool {
   (arguments.has("--conf") or options.confidence == :ninety_five)
     and (arguments.has("--standard") or options.standard is none)
+    and arguments.has("--lots") == (options.layout is :named_lots)
     and every at in 1..arguments.size { is_setting(options, arguments[at - 1], arguments[at]) }
 }
 

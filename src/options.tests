@@ -1,9 +1,16 @@
 fn parse_line(line: Str) -> Options? { parse(line.words().map(word => "{word}")) }
 
 test "options come in any order" {
-  expect parse_line("") == Options { confidence: :ninety_five, standard: none }
+  expect parse_line("") == Options { confidence: :ninety_five, standard: none, layout: :one_lot }
   expect parse_line(each("--conf 90 --standard 85", "--standard 85 --conf 90"))
     == Options { confidence: :ninety, standard: 85 }
+
+  line = each(
+    "--lots --conf 90 --standard 5",
+    "--standard 5 --lots --conf 90",
+    "--conf 90 --standard 5 --lots",
+  )
+  expect parse_line(line) == Options { confidence: :ninety, standard: 5, layout: :named_lots }
 }
 
 test "a standard is 1 to 99, and may equal the confidence" {
@@ -21,6 +28,9 @@ test "an option can't be repeated, or lack its value" {
     "--standard",
     "--standard=85",
     "--standard 85 85",
+    "--standard --lots 85",
+    "--lots 2",
+    "--lots --conf 90 --lots",
     "--standard 85 --conf",
     "--standard --conf 95",
     "--standard 85 --standard 85",

@@ -1,6 +1,7 @@
 // The lines of output.
 import printf
 import ./fieller { Confidence, Interval, Standard }
+import ./joint { JointFit, Outcome }
 import ./options { Options }
 import ./probit { Fit }
 
@@ -33,27 +34,69 @@ fn six_lines(fit: Fit, confidence: Confidence) -> Text {
   claim result.starts_with("trend none\n") == not is_bounded()
   claim result.starts_with("trend falling\n") == (is_bounded() and fit.line.slope < 0.0)
 
-  interval = fieller.interval(fit, confidence)
-  trend = match interval {
-    :bounded(_, _) => if fit.line.slope < 0.0 { "falling" } else { "rising" }
-    :outside(_, _) | :all => "none"
-  }
-
   """
-    trend {trend}
-    intercept {fixed(fit.line.at(0.0), 6)} se {fixed(fit.covariance.at(0.0).sqrt(), 6)}
-    slope {fixed(fit.line.slope, 8)} se {fixed(fit.covariance.slope.sqrt(), 8)}
+    trend {trend_word(fit.line.slope, fit.covariance.slope, confidence)}
+    {intercept_words(fit)}
+    {slope_words(fit.line.slope, fit.covariance.slope)}
     deviance {fixed(fit.deviance, 3)} df {fit.degrees_of_freedom}
     half-life {time_word(fieller.half_life(fit))}
-    interval {interval_words(interval)}
+    interval {interval_words(fieller.interval(fit, confidence))}
 
     """
 }
 
+pub fn render_lots(fit: JointFit, asked: Options) -> Text {
+  claim before printf.format_double(number, _, _) { number.is_finite() }
+
+  var text = """
+    trend {trend_word(fit.slope, fit.slope_variance, asked.confidence)}
+    {slope_words(fit.slope, fit.slope_variance)}
+    deviance {fixed(fit.deviance(), 3)} df {fit.degrees_of_freedom}
+
+    """
+  for lot in fit.lots {
+    text.add("lot {lot.name} {outcome_words(lot.outcome, asked)}\n")
+  }
+
+  text
+}
+
+fn outcome_words(outcome: Outcome, asked: Options) -> Text {
+  match outcome {
+    :all_germinated => "all-germinated"
+    :none_germinated => "none-germinated"
+    :undetermined(deviance) => "deviance {fixed(deviance, 3)} undetermined"
+    :fitted(fit) => {
+      var words = "deviance {fixed(fit.deviance, 3)} {intercept_words(fit)}"
+      words.add(" half-life {time_and_interval(fit, asked.confidence)}")
+      if asked.standard is some(standard) {
+        words.add(" {standard_words(fit, standard, asked.confidence)}")
+      }
+
+      words
+    }
+  }
+}
+
+fn trend_word(slope: F64, variance: F64, confidence: Confidence) -> Str {
+  if not fieller.is_significant(slope, variance, confidence) { return "none" }
+  if slope < 0.0 { "falling" } else { "rising" }
+}
+
+fn intercept_words(fit: Fit) -> Text {
+  "intercept {fixed(fit.line.at(0.0), 6)} se {fixed(fit.covariance.at(0.0).sqrt(), 6)}"
+}
+
+fn slope_words(slope: F64, variance: F64) -> Text {
+  "slope {fixed(slope, 8)} se {fixed(variance.sqrt(), 8)}"
+}
+
 fn standard_words(fit: Fit, standard: Standard, confidence: Confidence) -> Text {
-  measured = fieller.measured_from(fit, standard)
-  time = time_word(fieller.half_life(measured))
-  "standard {standard} time {time} interval {interval_words(fieller.interval(measured, confidence))}"
+  "standard {standard} time {time_and_interval(fieller.measured_from(fit, standard), confidence)}"
+}
+
+fn time_and_interval(fit: Fit, confidence: Confidence) -> Text {
+  "{time_word(fieller.half_life(fit))} interval {interval_words(fieller.interval(fit, confidence))}"
 }
 
 fn time_word(time: F64?) -> Text {
