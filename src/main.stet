@@ -73,6 +73,13 @@ spec fn has_overlap(entries: [records.Entry], layout: input.Layout) -> Bool {
   }
 }
 
+fn report_on(entries: input.Entries, asked: options.Options) -> Text {
+  match asked.layout {
+    :one_lot => report.render(probit.fit_lines(entries.map(entry => entry.record)), asked)
+    :named_lots => report.render_lots(joint.fit_entries(entries), asked)
+  }
+}
+
 fn run() {
   // The arguments that are parsed are all those of the command line.
   claim before options.parse(arguments) {
@@ -165,10 +172,7 @@ fn run() {
 
   if entries.is_empty() { fail Failure { exit_code: 3, message: "empty" } }
 
-  text = match asked.layout {
-    :one_lot => report.render(probit.fit_lines(entries.map(entry => entry.record)), asked)
-    :named_lots => report.render_lots(joint.fit_entries(entries), asked)
-  } catch no_fit {
+  text = report_on(entries, asked) catch no_fit {
     fail Failure { exit_code: 4, message: no_fit.name }
   }
 

@@ -3,6 +3,7 @@ import random
 import server/scenarios { CommandResult, run_command, start_command }
 import ./fieller { Confidence, Standard }
 import ./options { Options }
+import ./records { Entry }
 
 fn with_tool(scene: fn()) { scenarios.run(main, autostart: false, scene) }
 
@@ -309,61 +310,90 @@ type Percent = Int where 0 <= it <= 100
 data Sample { sowing: Sowing, tested: records.Tested, percent: Percent }
 type Lot = List<Sample> where 2 <= it.size <= 12
 
-fn records_of(lot: Lot) -> List<records.Record> {
-  lot.map(
-    sample => records.check(
-      sample.sowing.ticks,
-      sample.tested,
-      sample.tested * sample.percent / 100,
-    )
-  )
+fn Sample.record(self) -> records.Record {
+  records.check(@sowing.ticks, @tested, @tested * @percent / 100)
 }
 
-// The report for these data lines, or the word for why they have no fit.
-fn outcome(lines: [records.Record], asked: Options) -> Text {
-  var parser = input.Parser.new(:one_lot)
-  for line in lines {
+fn records_of(lot: Lot) -> List<records.Record> { lot.map(sample => sample.record()) }
+
+// Generated collections. Two of the names differ only in case, and one starts with another.
+table Label | text: Str {
+  upper     | "A"
+  lower     | "a"
+  longer    | "A.1"
+  digits    | "10"
+}
+
+data Labeled { label: Label, sample: Sample }
+type Collection = List<Labeled> where 2 <= it.size <= 12
+
+fn entries_of(lines: Collection) -> List<Entry> {
+  lines.map(line => Entry { lot: line.label.text, record: line.sample.record() })
+}
+
+// The report for these data lines, or the word for why they have no fit. Without `--lots`, the
+// names are left out.
+fn outcome_of(entries: [Entry], asked: Options) -> Text {
+  var parser = input.Parser.new(asked.layout)
+  for entry in entries {
+    line = entry.record
+    if asked.layout is :named_lots { parser.feed("{entry.lot},") }
     parser.feed(
       "{line.time / 1000}.{(line.time % 1000).zero_pad(3)},{line.tested},{line.germinated}\n"
     )
   }
 
-  parsed = parser.finish().map(entry => entry.record)
-  fit = probit.fit_lines(parsed) catch no_fit { return no_fit.name }
-  report.render(fit, asked)
+  parsed = parser.finish()
+  report_on(parsed, asked) catch no_fit { no_fit.name }
+}
+
+// The same, for lines that are all of lot A.
+fn outcome(lines: [records.Record], asked: Options) -> Text {
+  outcome_of(lines.map(record => Entry { lot: "A", record }), asked)
 }
 
 // A printed number as a count of its last digit, or none for any other word.
 fn last_digits(word: Str) -> Int? { word.replace(".", "").to_int() }
 
-test "P4: shuffling and splitting lines leaves the output unchanged" (
-  lot: Lot,
+test "P4 and P8: shuffling and splitting lines leaves the output unchanged" (
+  lines: Collection,
   asked: Options,
   seed: u32,
 ) {
-  lines = records_of(lot)
-  var rng = random.new(seed), pieces = List<records.Record>()
-  for line in lines {
+  entries = entries_of(lines)
+  var rng = random.new(seed), pieces = List<Entry>()
+  for entry in entries {
+    line = entry.record
     tested = rng.below(line.tested)
     fewest = max(0, tested - (line.tested - line.germinated))
     germinated = fewest + rng.below(min(tested, line.germinated) - fewest + 1)
-    if tested > 0 { pieces.push(records.check(line.time, tested, germinated)) }
-    pieces.push(records.check(line.time, line.tested - tested, line.germinated - germinated))
+    if tested > 0 {
+      pieces.push(Entry { ..entry, record: records.check(line.time, tested, germinated) })
+    }
+
+    rest = records.check(line.time, line.tested - tested, line.germinated - germinated)
+    pieces.push(Entry { ..entry, record: rest })
   }
 
   rng.shuffle(edit pieces)
-  expect outcome(pieces, asked) == outcome(lines, asked)
+  either = Options { ..asked, layout: each(input.Layout.all) }
+  expect outcome_of(pieces, either) == outcome_of(entries, either)
 }
 
 // P5 allows one unit of the last digit, but the arithmetic is symmetric, so nothing differs.
 test "P5: swapping germinated with failed negates the line and keeps the rest" (
-  lot: Lot,
+  lines: Collection,
   confidence: Confidence,
 ) {
-  lines = records_of(lot)
-  swapped = lines.map(line => records.check(line.time, line.tested, line.tested - line.germinated))
-  original = outcome(lines, Options { confidence })
-  mirrored = outcome(swapped, Options { confidence })
+  entries = entries_of(lines)
+  swapped = entries.map(entry => {
+    line = entry.record
+    Entry { ..entry, record: records.check(line.time, line.tested, line.tested - line.germinated) }
+  })
+
+  asked = Options { confidence, layout: each(input.Layout.all) }
+  original = outcome_of(entries, asked)
+  mirrored = outcome_of(swapped, asked)
   before = original.words().list()
   after = mirrored.words().list()
   expect after.size == before.size
@@ -374,6 +404,8 @@ test "P5: swapping germinated with failed negates the line and keeps the rest" (
       expect after[i] == match word {
         "falling" => "rising"
         "rising" => "falling"
+        "all-germinated" => "none-germinated"
+        "none-germinated" => "all-germinated"
         else => word
       }
     }
@@ -405,10 +437,39 @@ fn expect_supported_bounds(printed: Str) {
   }
 }
 
-test "P6: a standard's bounds need a trend, and hold its time" (
+test "P6: all bounds need a trend, and hold their time" (
+  lines: Collection,
+  confidence: Confidence,
+  standard: Standard,
+) {
+  asked = Options { confidence, standard, layout: each(input.Layout.all) }
+  expect_supported_bounds(outcome_of(entries_of(lines), asked))
+}
+
+test "P7: a lot by itself prints the same numbers with --lots as without" (
   lot: Lot,
   confidence: Confidence,
   standard: Standard,
 ) {
-  expect_supported_bounds(outcome(records_of(lot), Options { confidence, standard }))
+  alone = outcome(records_of(lot), Options { confidence, standard })
+  expected = match alone.lines() {
+    [trend, intercept, slope, deviance, half_life, interval, at_standard] => {
+      own = deviance.cut_text(" df ").0
+      "{trend}\n{slope}\n{deviance}\nlot A {own} {intercept} {half_life} {interval} {at_standard}\n"
+    }
+    else => alone
+  }
+
+  expect outcome(records_of(lot), Options { confidence, standard, layout: :named_lots }) == expected
+}
+
+test "P8: every lot has one line, in order of name" (lines: Collection, asked: Options) {
+  printed = outcome_of(entries_of(lines), Options { ..asked, layout: :named_lots })
+  if printed is "times" | "separated" { return }
+
+  expected =
+    [Label.digits, :upper, :longer, :lower].filter(label => lines.any(line => line.label == label))
+  listed = printed.lines()[3..]
+  expect listed.size == expected.size
+  for at, label in expected { expect listed[at].starts_with("lot {label.text} ") }
 }
