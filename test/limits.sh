@@ -2,12 +2,15 @@
 # Runs the built program, $PROGRAM, on the largest inputs and on streams that fail.
 set -eu
 
-# Reads the file `in`, and checks the exit code and all that's printed.
+# Reads the file `in`, and checks the exit code and all that's printed. Any further arguments are
+# the program's. None of these inputs should take more than a few seconds.
 expect() {
+  want_code=$1 want_out=$2 want_err=$3
+  shift 3
   code=0
-  "$PROGRAM" < in > out 2> err || code=$?
-  if [ "$code" != "$1" ] || [ "$(cat out)" != "$2" ] || [ "$(cat err)" != "$3" ]; then
-    echo "expected exit code $1 and '$2$3', but got $code and '$(cat out err)'"
+  timeout 10 "$PROGRAM" "$@" < in > out 2> err || code=$?
+  if [ "$code" != "$want_code" ] || [ "$(cat out)" != "$want_out" ] || [ "$(cat err)" != "$want_err" ]; then
+    echo "expected exit code $want_code and '$want_out$want_err', but got $code and '$(cat out err)'"
     exit 1
   fi
 }
@@ -23,6 +26,34 @@ interval bounded 9999.655 10000.015' ''
 
 echo 0,1,1 >> in
 expect 3 '' 'error: toomany line 10001'
+
+# 3,333 lots like the spec's first example, which divide its slope's variance by 3,333.
+awk 'BEGIN {
+  for (t = 0; t < 3; t++) for (i = 3333; i > 0; i--) printf "%032d,%d,100,%d\n", i, 10 * t, 90 - 40 * t
+  print "last,0,1,1"
+}' > in
+expect 0 "trend falling
+slope -0.12815516 se 0.00020937
+deviance 0.000 df 6665
+$(awk 'BEGIN { for (i = 1; i <= 3333; i++) printf "lot %032d %s %s %s\n", i,
+  "deviance 0.000 intercept 1.281552 se 0.087029", "half-life 10.000 interval bounded 8.669 11.331",
+  "standard 85 time 1.913 interval bounded 0.582 3.243" }')
+lot last all-germinated" '' --lots --standard 85
+
+# One steep lot, which leaves 4,999 others with |η| from 2,000 to 47 million.
+awk 'BEGIN {
+  print "A,0,1000000,999999\nA,0.002,1000000,1"
+  for (i = 0; i < 4999; i++) printf "B%04d,0,1000000,1000000\nB%04d,%d,%d,0\n", i, i, 4 * i + 1, i + 1
+}' > in
+expect 0 "trend falling
+slope -4753.42430882 se 142.89791494
+deviance 0.000 df 4999
+lot A deviance 0.000 intercept 4.753424 se 0.202088 half-life 0.001 interval bounded 0.001 0.001
+$(awk 'BEGIN { for (i = 0; i < 4999; i++) printf "lot B%04d deviance 0.000 undetermined\n", i }')" '' --lots
+
+# A lot for every line.
+awk 'BEGIN { for (i = 0; i < 10000; i++) printf "%d,%d,10,5\n", i, i }' > in
+expect 4 '' 'error: times' --lots
 
 # Skipped lines and the length of a line have no limit.
 {
