@@ -1,11 +1,15 @@
 // Sorts the data lines of a collection into lots, and makes the exact decisions about them.
+part proofs/collection
+
 import ./records { Entry, Group, Record, max_records }
 
 pub data Lot { name: Text, groups: List<Group> }
 
 // What the fit needs of a lot.
 pub spec fn Lot.is_well_formed(self) -> Bool {
-  @groups.size > 0 and records.is_in_time_order(@groups) and records.is_within_seed_limit(@groups)
+  0 < @groups.size <= max_records
+    and records.is_in_time_order(@groups)
+    and records.is_within_seed_limit(@groups)
 }
 
 // One lot's data lines.
@@ -29,12 +33,75 @@ pub fn gather(entries: [Entry]) -> List<Lot> {
 
   claim every lot in result { lot.groups == records.merge(records_of(entries, lot.name)) }
 
-  claim every lot in result { lot.is_well_formed() }
-
   by_name = entries.group_by(entry => entry.lot)
-  by_name.keys().sorted().map(name => {
-    Lot { name, groups: records.merge(by_name[name].map(entry => entry.record)) }
-  })
+  names = by_name.keys().sorted()
+  prove every i in 1..names.size { names[i - 1] < names[i] }
+  prove every name in names {
+    any entry in entries { name == entry.lot }
+  }
+
+  prove every entry in entries { names.has(entry.lot) }
+  prove every name in names {
+    by_name.has(name) and by_name[name] == entries.filter(entry => entry.lot == name)
+  }
+
+  var lots = List<Lot>()
+  for done, name in names {
+    invariant lots.size == done and every i in 0..done { lots[i].name == names[i] }
+    invariant every lot in lots { lot.groups == records.merge(records_of(entries, lot.name)) }
+
+    lines = by_name[name].map(entry => entry.record)
+    prove lines == records_of(entries, name)
+    lots.push(Lot { name, groups: records.merge(lines) })
+  }
+
+  lots
+}
+
+// Gathering changes neither of R15's verdicts, and gives the fit what it needs.
+pub proof fn gathering_keeps_verdicts(entries: [Entry]) {
+  require entries.size <= max_records
+
+  spec lots = gather(entries)
+  claim has_two_times(entries) == any lot in lots { lot.groups.size >= 2 }
+  claim has_overlap(entries) == has_finite_fit(lots)
+  claim every lot in lots { lot.is_well_formed() }
+
+  prove every lot in lots { records_of(entries, lot.name).size > 0 }
+  prove every lot in lots { is_lot_of(lot, entries) }
+  gathering_keeps_times(lots, entries)
+  gathering_keeps_decline(lots, entries)
+  gathering_keeps_rise(lots, entries)
+}
+
+// P8, as far as the lots: only each lot's totals at each time matter, and not how they're split
+// into lines or ordered.
+pub proof fn only_totals_matter(first: [Entry], second: [Entry]) {
+  require first.size <= max_records, second.size <= max_records
+  require every name: Text {
+    records.have_same_totals(records_of(first, name), records_of(second, name))
+  }
+
+  claim gather(first) == gather(second)
+
+  spec ours = gather(first)
+  spec theirs = gather(second)
+  prove every lot in ours { theirs.has(lot) } by { same_lot_in_both(first, second, lot) }
+  prove every lot in theirs { ours.has(lot) } by { same_lot_in_both(second, first, lot) }
+  same_members_sorted(ours, theirs, (a, b) => a.name < b.name)
+}
+
+pub proof fn order_does_not_matter(first: [Entry], second: [Entry]) {
+  require first.size <= max_records, is_permutation(first, second)
+  claim gather(first) == gather(second)
+
+  prove every name: Text {
+    records.have_same_totals(records_of(first, name), records_of(second, name))
+  } by {
+    prove is_permutation(records_of(first, name), records_of(second, name))
+  }
+
+  only_totals_matter(first, second)
 }
 
 // R15, said of the data lines before they're gathered.
@@ -44,21 +111,30 @@ pub spec fn has_two_times(entries: [Entry]) -> Bool {
   }
 }
 
-pub spec fn has_overlap(entries: [Entry]) -> Bool {
-  (any early in entries {
-    any late in entries {
-      is_earlier_in_lot(early, late)
-        and early.record.germinated > 0
-        and late.record.germinated < late.record.tested
-    }
-  })
-    and any early in entries {
-      any late in entries {
-        is_earlier_in_lot(early, late)
-          and early.record.germinated < early.record.tested
-          and late.record.germinated > 0
-      }
-    }
+pub spec fn has_overlap(entries: [Entry]) -> Bool { has_decline(entries) and has_rise(entries) }
+
+spec fn has_decline(entries: [Entry]) -> Bool {
+  any early in entries {
+    any late in entries { is_decline(early, late) }
+  }
+}
+
+spec fn has_rise(entries: [Entry]) -> Bool {
+  any early in entries {
+    any late in entries { is_rise(early, late) }
+  }
+}
+
+spec fn is_decline(early: Entry, late: Entry) -> Bool {
+  is_earlier_in_lot(early, late)
+    and early.record.germinated > 0
+    and late.record.germinated < late.record.tested
+}
+
+spec fn is_rise(early: Entry, late: Entry) -> Bool {
+  is_earlier_in_lot(early, late)
+    and early.record.germinated < early.record.tested
+    and late.record.germinated > 0
 }
 
 spec fn is_earlier_in_lot(early: Entry, late: Entry) -> Bool {
@@ -67,6 +143,10 @@ spec fn is_earlier_in_lot(early: Entry, late: Entry) -> Bool {
 
 // Whether the likelihood has a maximum at a finite slope (R15).
 pub fn has_finite_fit(lots: [Lot]) -> Bool {
+  claim result
+    == ((any lot in lots { records.germinated_precedes_failed(lot.groups) })
+      and any lot in lots { records.failed_precedes_germinated(lot.groups) })
+
   lots.any(lot => records.has_decline(lot.groups)) and lots.any(lot => records.has_rise(lot.groups))
 }
 

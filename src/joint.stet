@@ -34,6 +34,8 @@ pub fn fit_entries(entries: [Entry]) -> JointFit {
   claim (fails :separated)
     == (collection.has_two_times(entries) and not collection.has_overlap(entries))
 
+  claim if succeeds { result.has_one_slope() }
+
   // The fit depends on nothing but the gathered lots, which P8 needs.
   claim if succeeds {
     fit(collection.gather(entries)) returns same and identical(result, same)
@@ -41,6 +43,7 @@ pub fn fit_entries(entries: [Entry]) -> JointFit {
 
   claim if fails no_fit { fit(collection.gather(entries)) fails no_fit }
 
+  proof collection.gathering_keeps_verdicts(entries)
   fit(collection.gather(entries))
 }
 
@@ -52,10 +55,22 @@ pub fn fit(lots: [Lot]) -> JointFit {
     == ((any lot in lots { lot.groups.size >= 2 }) and not collection.has_finite_fit(lots))
 
   // Every lot is listed once, and is set aside just if its seeds call for that.
-  claim if succeeds { result.lots.size == lots.size }
+  claim if succeeds { result.is_listing_of(lots) }
+
+  // R18.
   claim if succeeds {
-    every i in 0..lots.size { is_listing_of(result.lots[i], lots[i]) }
+    kept = lots.filter(lot => not lot.is_set_aside())
+    result.degrees_of_freedom == kept.sum(lot => lot.groups.size) - kept.size - 1
   }
+
+  // P7. A lot by itself has the fit, or the error, that it has without `--lots`.
+  claim if lots is [only] and succeeds {
+    probit.fit(only.groups) returns alone
+      and result.lots[0].outcome is :fitted(same)
+      and identical(same, alone)
+  }
+
+  claim if lots is [only] and fails no_fit { probit.fit(only.groups) fails no_fit }
 
   if lots.all(lot => lot.groups.size < 2) { fail NoFit.times }
   if not collection.has_finite_fit(lots) { fail NoFit.separated }
@@ -63,22 +78,29 @@ pub fn fit(lots: [Lot]) -> JointFit {
   remaining = lots.filter(lot => not lot.is_set_aside())
   if remaining is [only] { return with_one_fit(lots, probit.fit(only.groups)) }
 
-  found = slope.most_likely(remaining)
-  variance = 1.0 / math.exact_sum(remaining.map(lot => information(found, lot)))
-  degrees_of_freedom = remaining.sum(lot => lot.groups.size - 1) - 1
-  unit = F64(ticks_per_unit)
-  JointFit {
-    slope: found * unit,
-    slope_variance: variance * unit * unit,
-    degrees_of_freedom,
-    lots: lots.map(lot => LotFit {
-      name: lot.name,
-      outcome: set_aside(lot) else lot_outcome(lot, found, variance, degrees_of_freedom),
-    }),
+  with_shared_slope(lots, remaining)
+}
+
+spec fn JointFit.is_listing_of(self, lots: [Lot]) -> Bool {
+  @lots.size == lots.size and every i in 0..lots.size {
+    is_line_for(@lots[i], lots[i]) and @is_shared_by(@lots[i].outcome)
   }
 }
 
-spec fn is_listing_of(listed: LotFit, lot: Lot) -> Bool {
+// Each fitted lot has the collection's slope, and its variance.
+pub spec fn JointFit.has_one_slope(self) -> Bool {
+  every lot in @lots { @is_shared_by(lot.outcome) }
+}
+
+spec fn JointFit.is_shared_by(self, outcome: Outcome) -> Bool {
+  if outcome is :fitted(own) {
+    identical(own.line.slope, @slope) and identical(own.covariance.slope, @slope_variance)
+  } else {
+    true
+  }
+}
+
+spec fn is_line_for(listed: LotFit, lot: Lot) -> Bool {
   listed.name == lot.name
     and (listed.outcome is :all_germinated)
       == (every group in lot.groups { group.germinated == group.tested })
@@ -96,6 +118,41 @@ fn with_one_fit(lots: [Lot], alone: Fit) -> JointFit {
   }
 }
 
+fn with_shared_slope(lots: [Lot], remaining: [Lot]) -> JointFit {
+  proved require every lot in lots { lot.is_well_formed() }
+  proved require every lot in remaining { lot.is_well_formed() }
+
+  claim if fails no_fit { no_fit is :nonconvergence }
+  claim never panics
+  claim if succeeds { result.is_listing_of(lots) }
+  claim if succeeds {
+    result.degrees_of_freedom == remaining.sum(lot => lot.groups.size) - remaining.size - 1
+  }
+
+  found = slope.most_likely(remaining)
+  var total_information = math.ExactSum.new()
+  for lot in remaining { total_information.add(information(found, lot)) }
+  variance = 1.0 / total_information.value()
+
+  proof sum_le(remaining, lot => lot.groups.size, _ => 10_000)
+  unit = F64(ticks_per_unit)
+  var joint = JointFit {
+    slope: found * unit,
+    slope_variance: variance * unit * unit,
+    degrees_of_freedom: remaining.sum(lot => lot.groups.size) - remaining.size - 1,
+    lots: [],
+  }
+
+  for done, lot in lots {
+    invariant joint.is_listing_of(lots[..done])
+
+    outcome = set_aside(lot) else lot_outcome(lot, found, variance, joint.degrees_of_freedom)
+    joint.lots.push(LotFit { name: lot.name, outcome })
+  }
+
+  joint
+}
+
 fn set_aside(lot: Lot) -> Outcome? {
   if not lot.has_failed() { return :all_germinated }
   if not lot.has_germinated() { return :none_germinated }
@@ -109,6 +166,10 @@ fn weights_at(line: Line, lot: Lot) -> Moments {
 
 // What a lot adds to the expected information on the slope, once its own level is allowed for.
 fn information(shared_slope: F64, lot: Lot) -> F64 {
+  proved require lot.is_well_formed()
+
+  claim if fails no_fit { no_fit is :nonconvergence }
+
   weights = weights_at(slope.best_line(shared_slope, lot.groups), lot)
   if weights.total == 0.0 { 0.0 } else { weights.spread() }
 }
@@ -121,6 +182,13 @@ fn lot_outcome(
   degrees_of_freedom: Int,
 ) -> Outcome {
   proved require lot.is_well_formed()
+
+  claim if fails no_fit { no_fit is :nonconvergence }
+  claim if succeeds { result is :undetermined(_) | :fitted(_) }
+  claim if succeeds and result is :fitted(own) {
+    identical(own.line.slope, shared_slope * 1000.0)
+      and identical(own.covariance.slope, slope_variance * 1000.0 * 1000.0)
+  }
 
   line = slope.best_line(shared_slope, lot.groups)
   weights = weights_at(line, lot)

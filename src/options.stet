@@ -45,6 +45,7 @@ fn parse_standard(word: Str) -> Standard? {
   claim (result is not none) == is_standard(word.bytes)
   claim if result is some(percent) { percent == value_of_digits(word.bytes, 10) }
 
+  proof one_decimal(word.bytes)
   if word.starts_with("0") { return none }
   Standard.of(try word.parse_digits(10))
 }

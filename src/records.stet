@@ -72,10 +72,13 @@ pub fn merge(records: [Record]) -> List<Group> {
   }
 
   claim is_within_seed_limit(result)
+  claim result.size <= records.size and (result.size > 0) == (records.size > 0)
 
   // Merging changes neither R3's verdict nor R4's.
   claim (result.size >= 2) == has_two_times(records)
   claim has_finite_fit(result) == has_overlap(records)
+  claim germinated_precedes_failed(result) == lines_decline(records)
+  claim failed_precedes_germinated(result) == lines_rise(records)
 
   claim never panics
 
@@ -114,13 +117,17 @@ pub fn merge(records: [Record]) -> List<Group> {
   groups
 }
 
-// P4, as far as the groups: only each time's totals matter, and not how they're split into lines.
-pub proof fn only_totals_matter(first: [Record], second: [Record]) {
-  require first.size <= max_records, second.size <= max_records
-  require every time: Int {
+pub spec fn have_same_totals(first: [Record], second: [Record]) -> Bool {
+  every time: Int {
     tested_in_records(first, time) == tested_in_records(second, time)
       and germinated_in_records(first, time) == germinated_in_records(second, time)
   }
+}
+
+// P4, as far as the groups: only each time's totals matter, and not how they're split into lines.
+pub proof fn only_totals_matter(first: [Record], second: [Record]) {
+  require first.size <= max_records, second.size <= max_records
+  require have_same_totals(first, second)
 
   claim merge(first) == merge(second)
 
@@ -150,17 +157,22 @@ pub spec fn has_two_times(lines: [Record]) -> Bool {
   }
 }
 
-pub spec fn has_overlap(lines: [Record]) -> Bool {
-  (any early in lines {
+pub spec fn has_overlap(lines: [Record]) -> Bool { lines_decline(lines) and lines_rise(lines) }
+
+pub spec fn lines_decline(lines: [Record]) -> Bool {
+  any early in lines {
     any late in lines {
       early.germinated > 0 and late.germinated < late.tested and early.time < late.time
     }
-  })
-    and any early in lines {
-      any late in lines {
-        early.germinated < early.tested and late.germinated > 0 and early.time < late.time
-      }
+  }
+}
+
+pub spec fn lines_rise(lines: [Record]) -> Bool {
+  any early in lines {
+    any late in lines {
+      early.germinated < early.tested and late.germinated > 0 and early.time < late.time
     }
+  }
 }
 
 pub fn Group.failed(self) -> Int { @tested - @germinated }
@@ -201,7 +213,7 @@ fn starts_before_end(early: [Time], late: [Time]) -> Bool {
   early.min() is some(least) and late.max() is some(greatest) and least < greatest
 }
 
-spec fn germinated_precedes_failed(groups: [Group]) -> Bool {
+pub spec fn germinated_precedes_failed(groups: [Group]) -> Bool {
   any early in groups {
     any late in groups {
       early.germinated > 0 and late.germinated < late.tested and early.time < late.time
@@ -209,7 +221,7 @@ spec fn germinated_precedes_failed(groups: [Group]) -> Bool {
   }
 }
 
-spec fn failed_precedes_germinated(groups: [Group]) -> Bool {
+pub spec fn failed_precedes_germinated(groups: [Group]) -> Bool {
   any early in groups {
     any late in groups {
       early.germinated < early.tested and late.germinated > 0 and early.time < late.time

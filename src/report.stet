@@ -20,6 +20,11 @@ pub fn render(fit: Fit, asked: Options) -> Text {
     if asked.standard is none { result == lines } else { result.starts_with(lines) }
   }
 
+  // Both intervals are bounded just if there's a trend.
+  claim every fieller.interval returned found {
+    (found is :bounded(_, _)) == not result.starts_with("trend none\n")
+  }
+
   lines = six_lines(fit, asked.confidence)
   standard = asked.standard else return lines
   "{lines}{standard_words(fit, standard, asked.confidence)}\n"
@@ -46,7 +51,15 @@ fn six_lines(fit: Fit, confidence: Confidence) -> Text {
 }
 
 pub fn render_lots(fit: JointFit, asked: Options) -> Text {
+  proved require fit.has_one_slope()
+
   claim before printf.format_double(number, _, _) { number.is_finite() }
+
+  // Every interval is at the confidence that was asked for, and is bounded just if there's a trend.
+  spec has_trend = fieller.is_significant(fit.slope, fit.slope_variance, asked.confidence)
+  claim result.starts_with("trend none\n") == not has_trend
+  claim before fieller.interval(_, level) { level == asked.confidence }
+  claim after fieller.interval returned found { (found is :bounded(_, _)) == has_trend }
 
   var text = """
     trend {trend_word(fit.slope, fit.slope_variance, asked.confidence)}

@@ -23,6 +23,10 @@ const negligible = 1e-100
 
 // The lots must have a finite fit, and none may be set aside.
 pub fn most_likely(lots: [Lot]) -> F64 {
+  proved require every lot in lots { lot.groups.size > 0 }
+
+  claim never panics
+
   var lines = lots.map(lot => middle_line(0.0, lot.groups)), widest = 0.0
   for lot in lots { widest = max(widest, span(lot.groups)) }
 
@@ -48,6 +52,11 @@ pub fn most_likely(lots: [Lot]) -> F64 {
 
 // The most likely line with this slope, for a lot that isn't set aside.
 pub fn best_line(slope: F64, groups: [Group]) -> Line {
+  proved require groups.size > 0
+
+  claim if succeeds { identical(result.slope, slope) }
+  claim never panics
+
   // Far from the origin, η is rounded coarsely. So move the origin to where η matters, and repeat.
   rough = with_best_level(middle_line(slope, groups), groups)
   derivatives = Derivatives.at(rough, groups)

@@ -53,8 +53,8 @@ proof fn same_seeds_at(lines: [Record], groups: [Group], time: Time) {
 
 proof fn merging_keeps_overlap(lines: [Record], groups: [Group]) {
   require is_merge_of(groups, lines)
-  claim has_overlap(lines)
-    == (germinated_precedes_failed(groups) and failed_precedes_germinated(groups))
+  claim lines_decline(lines) == germinated_precedes_failed(groups)
+  claim lines_rise(lines) == failed_precedes_germinated(groups)
   claim has_two_times(lines) == (groups.size >= 2)
 
   prove every line in lines {

@@ -1,0 +1,104 @@
+// Lemmas that carry a fact about the data lines over to their gathered lots, and back.
+part of collection
+
+// What P2 says of a lot, and R15's three tests of it.
+spec fn is_lot_of(lot: Lot, entries: [Entry]) -> Bool {
+  lines = records_of(entries, lot.name)
+  (lot.groups.size >= 2) == records.has_two_times(lines)
+    and records.germinated_precedes_failed(lot.groups) == records.lines_decline(lines)
+    and records.failed_precedes_germinated(lot.groups) == records.lines_rise(lines)
+}
+
+spec fn is_gathering_of(lots: [Lot], entries: [Entry]) -> Bool {
+  (every lot in lots { is_lot_of(lot, entries) }) and every entry in entries {
+    any lot in lots { lot.name == entry.lot }
+  }
+}
+
+proof fn same_lines(entries: [Entry], name: Str) {
+  spec lines = records_of(entries, name)
+  claim every entry in entries {
+    if entry.lot == name { lines.has(entry.record) }
+  }
+
+  claim every line in lines {
+    any entry in entries { entry.lot == name and entry.record == line }
+  }
+}
+
+proof fn gathering_keeps_times(lots: [Lot], entries: [Entry]) {
+  require is_gathering_of(lots, entries)
+  claim has_two_times(entries) == any lot in lots { lot.groups.size >= 2 }
+
+  prove every lot in lots {
+    if lot.groups.size >= 2 { has_two_times(entries) }
+  } by {
+    same_lines(entries, lot.name)
+  }
+
+  prove every lot in lots {
+    every early in entries {
+      every late in entries {
+        if early.lot == lot.name and is_earlier_in_lot(early, late) { lot.groups.size >= 2 }
+      }
+    }
+  } by {
+    same_lines(entries, lot.name)
+  }
+}
+
+proof fn gathering_keeps_decline(lots: [Lot], entries: [Entry]) {
+  require is_gathering_of(lots, entries)
+  claim has_decline(entries) == any lot in lots { records.germinated_precedes_failed(lot.groups) }
+
+  prove every lot in lots {
+    if records.germinated_precedes_failed(lot.groups) { has_decline(entries) }
+  } by {
+    same_lines(entries, lot.name)
+  }
+
+  prove every lot in lots {
+    every early in entries {
+      every late in entries {
+        if early.lot == lot.name and is_decline(early, late) {
+          records.germinated_precedes_failed(lot.groups)
+        }
+      }
+    }
+  } by {
+    same_lines(entries, lot.name)
+  }
+}
+
+proof fn gathering_keeps_rise(lots: [Lot], entries: [Entry]) {
+  require is_gathering_of(lots, entries)
+  claim has_rise(entries) == any lot in lots { records.failed_precedes_germinated(lot.groups) }
+
+  prove every lot in lots {
+    if records.failed_precedes_germinated(lot.groups) { has_rise(entries) }
+  } by {
+    same_lines(entries, lot.name)
+  }
+
+  prove every lot in lots {
+    every early in entries {
+      every late in entries {
+        if early.lot == lot.name and is_rise(early, late) {
+          records.failed_precedes_germinated(lot.groups)
+        }
+      }
+    }
+  } by {
+    same_lines(entries, lot.name)
+  }
+}
+
+proof fn same_lot_in_both(first: [Entry], second: [Entry], lot: Lot) {
+  require first.size <= max_records, second.size <= max_records, gather(first).has(lot)
+  require records.have_same_totals(records_of(first, lot.name), records_of(second, lot.name))
+  claim gather(second).has(lot)
+
+  records.only_totals_matter(records_of(first, lot.name), records_of(second, lot.name))
+  prove records_of(second, lot.name).size > 0
+  prove any entry in second { entry.lot == lot.name }
+}
