@@ -68,7 +68,6 @@ pub proof fn gathering_keeps_verdicts(entries: [Entry]) {
   claim every lot in lots { lot.is_well_formed() }
 
   prove every lot in lots { records_of(entries, lot.name).size > 0 }
-  prove every lot in lots { is_lot_of(lot, entries) }
   gathering_keeps_times(lots, entries)
   gathering_keeps_decline(lots, entries)
   gathering_keeps_rise(lots, entries)
@@ -94,12 +93,6 @@ pub proof fn only_totals_matter(first: [Entry], second: [Entry]) {
 pub proof fn order_does_not_matter(first: [Entry], second: [Entry]) {
   require first.size <= max_records, is_permutation(first, second)
   claim gather(first) == gather(second)
-
-  prove every name: Text {
-    records.have_same_totals(records_of(first, name), records_of(second, name))
-  } by {
-    prove is_permutation(records_of(first, name), records_of(second, name))
-  }
 
   only_totals_matter(first, second)
 }

@@ -16,6 +16,8 @@ pub fn parse(arguments: [Text]) -> Options? {
   var options = Options {}, at = 0
   while at < arguments.size {
     invariant 0 <= at <= arguments.size and not is_value(arguments, at)
+
+    // The arguments so far are a good command line by themselves.
     invariant every done in 0..at { is_allowed(arguments, done) }
     invariant is_named_by(options, arguments[..at])
 

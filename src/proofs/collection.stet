@@ -1,7 +1,7 @@
 // Lemmas that carry a fact about the data lines over to their gathered lots, and back.
 part of collection
 
-// What P2 says of a lot, and R15's three tests of it.
+// Whether each of R15's three tests says the same of a lot's groups as of its lines.
 spec fn is_lot_of(lot: Lot, entries: [Entry]) -> Bool {
   lines = records_of(entries, lot.name)
   (lot.groups.size >= 2) == records.has_two_times(lines)
@@ -35,16 +35,6 @@ proof fn gathering_keeps_times(lots: [Lot], entries: [Entry]) {
   } by {
     same_lines(entries, lot.name)
   }
-
-  prove every lot in lots {
-    every early in entries {
-      every late in entries {
-        if early.lot == lot.name and is_earlier_in_lot(early, late) { lot.groups.size >= 2 }
-      }
-    }
-  } by {
-    same_lines(entries, lot.name)
-  }
 }
 
 proof fn gathering_keeps_decline(lots: [Lot], entries: [Entry]) {
@@ -53,8 +43,6 @@ proof fn gathering_keeps_decline(lots: [Lot], entries: [Entry]) {
 
   prove every lot in lots {
     if records.germinated_precedes_failed(lot.groups) { has_decline(entries) }
-  } by {
-    same_lines(entries, lot.name)
   }
 
   prove every lot in lots {
@@ -76,18 +64,6 @@ proof fn gathering_keeps_rise(lots: [Lot], entries: [Entry]) {
 
   prove every lot in lots {
     if records.failed_precedes_germinated(lot.groups) { has_rise(entries) }
-  } by {
-    same_lines(entries, lot.name)
-  }
-
-  prove every lot in lots {
-    every early in entries {
-      every late in entries {
-        if early.lot == lot.name and is_rise(early, late) {
-          records.failed_precedes_germinated(lot.groups)
-        }
-      }
-    }
   } by {
     same_lines(entries, lot.name)
   }
