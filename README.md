@@ -16,15 +16,31 @@ with Fieller bounds. It reads lines of `time,tested,germinated` from standard in
 `outside L U` or `all`. SPEC.md has the format, the model and the errors, and NOTES.md has what
 was decided where the spec is silent.
 
+`--standard S` adds the time at which viability falls to S %, with its interval. `--lots` reads
+lines of `lot,time,tested,germinated`, and fits all the lots with one shared slope, so that a lot
+with few tests still gets its times. Options come in any order.
+
+    $ printf 'A,0,100,90\nA,10,100,50\nA,20,100,10\nB,0,50,50\nB,200,50,0\nC,5,20,20\n' |
+        tmp/main --lots --standard 85
+    trend falling
+    slope -0.12815516 se 0.01208741
+    deviance 0.000 df 2
+    lot A deviance 0.000 intercept 1.281552 se 0.148930 half-life 10.000 interval bounded 8.646 11.354 standard 85 time 1.913 interval bounded -0.430 3.683
+    lot B deviance 0.000 undetermined
+    lot C all-germinated
+
+A lot's own deviance shows whether it follows the shared rate. It's `undetermined` when its tests
+say almost nothing of where its line lies, as when the whole decline falls between two of them.
+
 The maximum is found by Newton's method, however poor the fit, so look at the deviance. The error
 `nonconvergence` is only a last resort, and any input that gets it shows a bug.
 
 ## What's proved
-**Reading** (src/input.stet, src/line.stet and src/field.stet, against the spec's grammar as
-src/grammar.stet states it)
+**Reading** (src/input.stet, src/line.stet, src/field.stet and src/name.stet, against the spec's
+grammar as src/grammar.stet states it)
 - An input is accepted exactly when the spec allows it, and each data line gets the values that it
-  spells, however the input arrives in pieces. That covers line ends, skipped lines, the limits (P3)
-  and the 10,000 data lines.
+  spells, however the input arrives in pieces. That covers line ends, skipped lines, lots' names,
+  the limits (P3) and the 10,000 data lines.
 - Otherwise the error has the number of the first bad line, and the spec's word for it.
 
 **Merging, and whether there's a fit** (src/records.stet, src/probit.stet)
@@ -36,15 +52,28 @@ src/grammar.stet states it)
   unchanged, and the fit depends on nothing else (P4). That the printed text is then the same is
   only tested.
 
-**The command** (src/main.stet)
+**Collections** (src/collection.stet, src/joint.stet)
+- The fit lists every lot of the input once, in byte order of name. Each lot's totals are the merge
+  of its own lines, and of no others. Shuffling or splitting the lines leaves those totals unchanged,
+  and the fit depends on nothing else (P8). That each lot then gets one printed line is only tested.
+- A lot is `all-germinated` or `none-germinated` exactly when its seeds call for that, and the
+  degrees of freedom are R18's.
+- The error is `times` or `separated` exactly when R15 says so of the data lines (P7).
+- A lot by itself gets exactly the fit, or the error, that it gets without `--lots` (P7). That the
+  printed numbers are then the same is only tested.
+
+**The command** (src/main.stet, src/options.stet)
+- A command line is accepted exactly when the spec allows it, and each option gets the value that
+  follows it, or its default.
 - The error is `empty`, `times` or `separated` exactly when the lines that were read call for it.
   Those errors, a bad line and `usage` have the spec's exit codes, and `usage` reads no input.
 - Data that have a finite fit end in a report, in `nonconvergence` or in a failed write. The error is
   `nonconvergence` exactly when the search gives up. That it never does is only tested.
 - A run either writes one report and exits with 0, or reports one error and doesn't exit with 0.
   After an error, standard output is empty, unless it was that write that failed. The report is made
-  from the fit of the lines that were read, at the confidence that the arguments name. Its trend is
-  `none` exactly when the interval that was worked out isn't bounded.
+  from the fit of the lines that were read, with the options that the arguments name. Each interval
+  that was worked out, for any lot or standard, is bounded exactly when the trend isn't `none`. That
+  the slope's test of significance is R11's is only tested.
 - The program doesn't panic, unless its input has more than 2^63 lines or the check below fails.
   Running out of memory isn't covered, and nor is how long a run takes.
 
@@ -58,12 +87,13 @@ code 101, and prints no report. No input is known to cause that, but it isn't pr
 ## What's only tested
 - The value of every floating-point number: the normal distribution, the fit, the interval and
   rounding. So is the report's layout. test/reference.py compares the built program's whole report
-  with that of the true maximum in 60-digit arithmetic, on 600 ordinary and extreme lots. It needs
-  only Python's standard library. Other tests pin the tolerances of R5 to R12.
-- That every lot with a finite fit gets it, to R6's accuracy. Generated lots with stray seeds, very
-  unequal samples and tight clusters of times are compared with a maximum found by bisection.
-- Swapping germinated with failed mirrors the fit (P5), and bounds hold the half-life (P6), on
-  generated lots.
+  with that of the true maximum in 60-digit arithmetic, on 600 ordinary and extreme lots and 300
+  collections, half of them with a standard. It needs only Python's standard library. Other tests
+  pin the tolerances of R5 to R12, and where a lot becomes `undetermined`.
+- That every lot or collection with a finite fit gets it, to R6's accuracy. Generated ones with stray
+  seeds, very unequal samples and tight clusters of times are checked by bisection.
+- Swapping germinated with failed mirrors the fit (P5), and bounds hold their time (P6), on
+  generated lots and collections.
 - That an error's message reaches standard error unchanged, through the library's escaping.
 - That the parser as a whole needs no more memory for long lines, or for many skipped ones.
-- The largest input, very long lines and streams that fail, in test/limits.sh.
+- The largest inputs, very long lines and streams that fail, in test/limits.sh.

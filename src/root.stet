@@ -1,6 +1,6 @@
 // Finds where a falling function crosses zero, by Newton's method inside a shrinking bracket.
 
-// This only makes sure that the search ends.
+// This only makes sure that the search ends. No collection is known to take over 120 steps.
 const max_steps = 1000
 
 // The root must be within `reach` of zero. `newton_step` may be infinite, so long as it points to
