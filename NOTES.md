@@ -1,10 +1,17 @@
 # Notes
 
+## Open question
+Should `--header` skip a first line that has the form of a data line, such as `0,100,90`? The ticket
+that added it says to skip the first line, with no exception. But if a file has no headings, or they
+start with `#` and so are a comment, that would silently drop a test, against rules 1 and 2 below.
+So such a line is read as data: it counts, or it's refused as `range` or `count`. The price is that
+headings in that very form, such as `1,2,3`, still have to be deleted by hand.
+
 ## Rules that must always hold
 1. Each seed counts once, in its own lot, and every lot is listed once. The order or splitting of my
    lines never changes the answer (P2, P4, P8).
 2. A line that can't be true, or that breaks the format, is refused by its number, and a good line
-   never is (P3).
+   never is (P3). The one row of headings that `--header` skips needn't keep the format (R20).
 3. If my data have a finite fit, alone or shared, I get it, and if they have none, I never get one
    (P1, P7, R5, R16).
 4. The line that's printed is the most likely one, with its own errors, deviance and bounds
@@ -14,11 +21,18 @@
 6. A run prints either the whole report or one line of error, and never both.
 7. No line is too long to read: memory use grows only with the number of data lines.
 8. A lot fitted by itself gets the same numbers with `--lots` as without, to the last digit (P7).
+9. An export with `--header` gets exactly the report that I get without it by deleting its row of
+   headings (R20, P9).
+10. An error's line number is the one that I see in my file (P10).
 
 ## Other rules that a user would notice
 - A carriage return counts as a line end only just before a line feed. Anywhere else in a data line
   it's `malformed`, even as the last byte of the input. So is a byte-order mark.
 - A comment may hold any bytes, ASCII or not.
+- A line that starts with a byte-order mark is never blank, a comment or data. So with `--header`, a
+  first line that starts with one is the row of headings, whatever follows the mark.
+- With `--header` and no headings, a first data line that's `malformed` is taken for the headings.
+- Quotes mean nothing, so a line break inside a quoted heading ends the row.
 - A number with any count of digits is `range` or `count` if it's too large, and not `malformed`.
 - `--help`, `--conf=95` and `--standard=85` are `usage` errors.
 - If standard input can't be read, or standard output can't be written, the error is `input` or
