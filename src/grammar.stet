@@ -22,33 +22,49 @@ pub spec data Refusal { problem: Problem, number: Int }
 
 // The data lines of a whole input, in order. `line_list` ends a line at LF or CRLF, and lets the
 // last line end be missing.
-pub spec fn data_in(text: [u8], layout: Layout) -> [Row] fails Refusal {
-  data_in_lines(text.line_list(), layout)
+pub spec fn data_in(text: [u8], layout: Layout, has_header: Bool) -> [Row] fails Refusal {
+  data_in_lines(text.line_list(), layout, has_header)
 }
 
-pub spec fn data_in_lines(lines: [[u8]], layout: Layout) -> [Row] fails Refusal {
+pub spec fn data_in_lines(lines: [[u8]], layout: Layout, has_header: Bool) -> [Row] fails Refusal {
   line = lines.last() else return []
-  earlier = data_in_lines(lines[..lines.size - 1], layout)
+  above = lines[..lines.size - 1]
+  earlier = data_in_lines(above, layout, has_header)
+  if has_header and are_skipped(above) and can_be_headings(line, layout) { return earlier }
   with_line(earlier, line, layout) catch problem { fail Refusal { problem, number: lines.size } }
 }
 
-// The data lines after one more line of input.
+// A blank line or a comment.
+pub spec fn is_skipped(line: [u8]) -> Bool {
+  content = trimmed(line)
+  content.size == 0 or content[0] == '#'
+}
+
+pub spec fn are_skipped(lines: [[u8]]) -> Bool {
+  every line in lines { is_skipped(line) }
+}
+
+// R20: headings may be anything that hasn't the form of a data line.
+pub spec fn can_be_headings(line: [u8], layout: Layout) -> Bool {
+  not is_skipped(line) and (row_in(line, layout) fails :malformed)
+}
+
+// The data lines after one more line of input, other than the row of headings.
 pub spec fn with_line(earlier: [Row], line: [u8], layout: Layout) -> [Row] fails Problem {
   opaque
 
-  content = trimmed(line)
-  if content.size == 0 or content[0] == '#' { return earlier }
+  if is_skipped(line) { return earlier }
   if earlier.size >= 10_000 { fail :toomany }
   earlier + [row_in(line, layout)]
 }
 
 // Whether the parser's answer for a text is the spec's.
-pub spec fn is_read_as(text: [u8], layout: Layout, entries: [Entry]) -> Bool {
-  data_in(text, layout) returns rows and rows == entries.map(entry => row_of(entry))
+pub spec fn is_read_as(text: [u8], layout: Layout, has_header: Bool, entries: [Entry]) -> Bool {
+  data_in(text, layout, has_header) returns rows and rows == entries.map(entry => row_of(entry))
 }
 
-pub spec fn is_refused_as(text: [u8], layout: Layout, bad: BadLine) -> Bool {
-  data_in(text, layout) fails refusal
+pub spec fn is_refused_as(text: [u8], layout: Layout, has_header: Bool, bad: BadLine) -> Bool {
+  data_in(text, layout, has_header) fails refusal
     and refusal.problem == bad.problem
     and refusal.number == bad.number
 }

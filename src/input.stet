@@ -18,6 +18,8 @@ pub type Entries = List<Entry> where it.size <= max_records
 // length.
 pub type Parser {
   pub readonly layout: Layout,
+  pub readonly has_header: Bool,
+  is_header_due: Bool,  // The next line that isn't blank or a comment may be the row of headings.
   entries: Entries = [],
   line: Line,
   has_held_cr: Bool = false,  // The last byte was a CR, which is kept back in case an LF follows.
@@ -43,13 +45,15 @@ pub spec fn Parser.is_consistent(self) -> Bool {
     and not @line.text.has('\n')
     and (@has_held_cr or @line.text.last() != '\r')
     and @lines_read == @ended.line_list().size
-    and grammar.is_read_as(@ended, @layout, @entries)
+    and @is_header_due == (@has_header and grammar.are_skipped(@ended.line_list()))
+    and grammar.is_read_as(@ended, @layout, @has_header, @entries)
 }
 
-pub fn Parser.new(layout: Layout) -> Parser {
-  claim result.is_consistent() and result.text() == [] and result.layout == layout
+pub fn Parser.new(layout: Layout, has_header: Bool = false) -> Parser {
+  claim result.is_consistent() and result.text() == []
+  claim result.layout == layout and result.has_header == has_header
 
-  Parser { layout, line: Line.new(layout) }
+  Parser { layout, has_header, is_header_due: has_header, line: Line.new(layout) }
 }
 
 pub fn Parser.feed(edit self, chunk: [u8]) {
@@ -59,22 +63,25 @@ pub fn Parser.feed(edit self, chunk: [u8]) {
   claim if succeeds { @is_consistent() and @text() == (old self).text() + chunk }
   claim if fails bad {
     every more: [u8] {
-      grammar.is_refused_as((old self).text() + chunk + more, @layout, bad)
+      grammar.is_refused_as((old self).text() + chunk + more, @layout, @has_header, bad)
     }
   }
 
-  claim @layout == old @layout
+  claim @layout == old @layout and @has_header == old @has_header
 
   spec before = @text()
   for done, byte in chunk {
     invariant @is_consistent() and @text() == before + chunk[..done]
 
     @add(byte) catch bad {
-      prove every more: [u8] { grammar.is_refused_as(before + chunk + more, @layout, bad) } by {
+      prove every more: [u8] {
+        grammar.is_refused_as(before + chunk + more, @layout, @has_header, bad)
+      } by {
         first_bad_line_decides(
           before + chunk[..done] + [byte],
           chunk[done + 1..] + more,
           @layout,
+          @has_header,
           bad,
         )
       }
@@ -89,7 +96,7 @@ fn Parser.add(edit self, byte: u8) {
 
   claim if succeeds { @is_consistent() and @text() == (old self).text() + [byte] }
   claim if fails bad {
-    byte == '\n' and grammar.is_refused_as((old self).text() + [byte], @layout, bad)
+    byte == '\n' and grammar.is_refused_as((old self).text() + [byte], @layout, @has_header, bad)
   }
 
   if byte == '\n' {
@@ -116,8 +123,13 @@ fn Parser.continue_line(edit self, byte: u8) {
 pub fn Parser.finish(take self) -> Entries {
   proved require @is_consistent()
 
-  claim if succeeds { grammar.is_read_as((old self).text(), old @layout, result) }
-  claim if fails bad { grammar.is_refused_as((old self).text(), old @layout, bad) }
+  claim if succeeds {
+    grammar.is_read_as((old self).text(), old @layout, old @has_header, result)
+  }
+
+  claim if fails bad {
+    grammar.is_refused_as((old self).text(), old @layout, old @has_header, bad)
+  }
 
   if @has_held_cr { @line.add('\r') }
   @end_line()
@@ -125,8 +137,14 @@ pub fn Parser.finish(take self) -> Entries {
 }
 
 fn Parser.end_line(edit self) {
+  spec is_header = old @is_header_due and grammar.can_be_headings(old @line.text, old @line.layout)
   spec next = grammar.with_line((old self).rows(), old @line.text, old @line.layout)
-  claim if succeeds { next succeeds and @rows() == next and @line.text == [] }
+  claim if is_header { succeeds and @entries == old @entries }
+  claim if succeeds and not is_header { next succeeds and @rows() == next }
+  claim if succeeds {
+    @line.text == []
+      and @is_header_due == (old @is_header_due and grammar.is_skipped(old @line.text))
+  }
 
   claim if fails bad {
     next fails problem and problem == bad.problem and bad.number == @lines_read
@@ -139,9 +157,15 @@ fn Parser.end_line(edit self) {
   @lines_read = @lines_read.checked_add(1) else line_count_overflowed()
   number = @lines_read
   if not @line.is_skipped() {
-    if @entries.size == max_records { fail BadLine { problem: :toomany, number } }
-    entry = @line.entry() catch problem { fail BadLine { problem, number } }
-    @entries.push(entry)
+    // A line in the form of data is never taken for headings, or a file without any would silently
+    // lose its first test.
+    if not (@is_header_due and @line.is_malformed()) {
+      if @entries.size == max_records { fail BadLine { problem: :toomany, number } }
+      entry = @line.entry() catch problem { fail BadLine { problem, number } }
+      @entries.push(entry)
+    }
+
+    @is_header_due = false
   }
 
   @line = Line.new(@line.layout)

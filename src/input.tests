@@ -1,8 +1,8 @@
 import tasks
 import ./records { Record }
 
-fn parse_as(layout: Layout, text: [u8]) -> List<Entry> {
-  var parser = Parser.new(layout)
+fn parse_as(layout: Layout, text: [u8], has_header: Bool = false) -> List<Entry> {
+  var parser = Parser.new(layout, has_header)
   parser.feed(text)
   parser.finish()
 }
@@ -118,6 +118,57 @@ test "the limits hold with names too, and count all lots together" {
   ) fails BadLine { problem: :toomany, number: 10_001 }
 }
 
+fn parse_export(text: [u8]) -> List<Entry> { parse_as(:one_lot, text, has_header: true) }
+
+test "the row of headings is skipped, whatever its wording" {
+  above = each("", "\n \t\r\n# cold room\n")
+  headings = each(
+    "x",
+    "2026",
+    ",,",
+    "0,5,10,15,20",
+    "\"1\",\"2\",\"1\"",
+    "germinated,tested,time",
+    "Years at 5 °C,Seeds sown,\"Germinated, day 28\"",
+    "\"unclosed",
+    "\u{feff}",
+    "\u{feff}# of years",
+  )
+  top = above + headings + each("\n", "\r\n")
+  expect parse_export("{top}1,2,1") == [entry_of("")]
+  expect parse_as(:named_lots, "{top}A,1,2,1", has_header: true) == [entry_of("A")]
+  expect parse_export(top).is_empty() and parse_export(above + headings).is_empty()
+}
+
+test "headings may hold any bytes, however the input is cut up" (bytes: List<u8>, extra_bytes: u8) {
+  text = concat(["\u{feff}", bytes.filter(byte => byte != '\n'), "\r\n1,2,1"])
+  var parser = Parser.new(:one_lot, has_header: true)
+  for chunk in text.chunks(1 + Int(extra_bytes)) { parser.feed(chunk) }
+  expect parser.finish() == [entry_of("")]
+}
+
+test "headings further down are malformed" {
+  above = each("t,n,y\n\n", "t,n,y\n1,2,1\n", "# no headings\n1,2,1\n")
+  expect parse_export("{above}t,n,y") fails BadLine { problem: :malformed, number: 3 }
+}
+
+test "the row of headings counts as a line, but not as a data line" {
+  full = "t,n,y\n" + "1,2,1\n".repeat(10_000)
+  expect parse_export(full).size == 10_000
+  expect parse_export(full + each("1,2,1", "t,n,y")) fails BadLine {
+    problem: :toomany,
+    number: 10_002,
+  }
+}
+
+test "a line in the form of data is never taken for headings" {
+  expect parse_export("1,2,1") == [entry_of("")]
+  expect parse_as(:named_lots, "A,1,2,1\nB,1,2,1", has_header: true)
+    == [entry_of("A"), entry_of("B")]
+  expect parse_export("1,2,3\n1,2,1") fails BadLine { problem: :count, number: 1 }
+  expect parse_export("20001,2,1\n1,2,1") fails BadLine { problem: :range, number: 1 }
+}
+
 test "records read back as written, however the input is cut up" (
   written: List<Record>,
   has_cr: Bool,
@@ -140,10 +191,16 @@ test "damaged input is read or refused, and never panics" (position: u8, byte: u
 }
 
 // Reads `before`, 256 KB of `filler` and `after`, with only 64 KB of memory.
-fn parse_stretched(layout: Layout, before: [u8], filler: u8, after: [u8]) -> List<Entry> {
+fn parse_stretched(
+  layout: Layout,
+  before: [u8],
+  filler: u8,
+  after: [u8],
+  has_header: Bool = false,
+) -> List<Entry> {
   tasks.isolated(limits: tasks.Limits { memory: 64 << 10 }, () => {
     chunk = List.filled(4096, filler)
-    var parser = Parser.new(layout)
+    var parser = Parser.new(layout, has_header)
     parser.feed(before)
     for _ in 0..64 { parser.feed(chunk) }
     parser.feed(after)
@@ -153,6 +210,11 @@ fn parse_stretched(layout: Layout, before: [u8], filler: u8, after: [u8]) -> Lis
 
 test "a comment may be larger than memory" {
   expect parse_stretched(:one_lot, "#", 'x', "\n1,2,1") == [entry_of("")]
+}
+
+test "a row of headings may be larger than memory" {
+  filler: u8 = each('x', ',', '9', 0xff)
+  expect parse_stretched(:one_lot, "", filler, "\n1,2,1", has_header: true) == [entry_of("")]
 }
 
 test "skipped lines take no memory" {

@@ -61,6 +61,15 @@ pub fn Line.is_skipped(self) -> Bool {
   @place is :blank | :comment
 }
 
+pub fn Line.is_malformed(self) -> Bool {
+  proved require not @is_skipped()
+
+  claim result == (grammar.row_in(@text, @layout) fails :malformed)
+
+  _ = @entry() catch problem { return problem is :malformed }
+  false
+}
+
 pub fn Line.entry(self) -> Entry {
   proved require not @is_skipped()
 

@@ -249,6 +249,38 @@ test "a lot whose decline falls between two distant tests is undetermined" with 
   expect_report("--lots", text, expected)
 }
 
+test "--header skips a row of headings, wherever the comments are" with scenarios {
+  (arguments, top, bounds) = each(
+    ("--header", "time,tested,germinated\n", "8.646 11.354"),
+    ("--conf 90 --header", "# cold room\n\n2026 ageing test\n# first sample\n", "8.870 11.130"),
+    ("--header", "# of years,Sown,Germinated\n", "8.646 11.354"),
+  )
+  expected = """
+    trend falling
+    intercept 1.281552 se 0.148930
+    slope -0.12815516 se 0.01208741
+    deviance 0.000 df 1
+    half-life 10.000
+    interval bounded {bounds}
+    """
+  expect_report(arguments, "{top}0,100,90\n10,100,50\n20,100,10\n", expected)
+}
+
+test "a spreadsheet's export of a collection" with scenarios {
+  text = "\u{feff}Accession,Years at 5 °C,Seeds sown,\"Germinated, day 28\"\r\n"
+    + "B,0,100,95\r\nA,0,100,90\r\nA,10,100,50\r\nB,10,100,70\r\nA,20,100,10\r\nB,20,100,22\r\n"
+    + "C,5,20,20\r\n"
+  expected = """
+    trend falling
+    slope -0.12546353 se 0.00865834
+    deviance 0.335 df 3
+    lot A deviance 0.050 intercept 1.254635 se 0.122318 half-life 10.000 interval bounded 8.638 11.362 standard 85 time 1.739 interval bounded -0.190 3.360
+    lot B deviance 0.285 intercept 1.740617 se 0.139096 half-life 13.873 interval bounded 12.499 15.301 standard 85 time 5.613 interval bounded 3.809 7.162
+    lot C all-germinated
+    """
+  expect_report("--lots --header --standard 85", text, expected)
+}
+
 test "each failure has its word and its exit code" with scenarios {
   (arguments, text, exit_code, message) = each(
     ("", "0,10,10\n10,10,5\n20,10,0\n", 4, "separated"),
@@ -266,6 +298,23 @@ test "each failure has its word and its exit code" with scenarios {
     ("--lots", "0,100,90\n10,100,50\n", 3, "malformed line 1"),
     ("", "A,0,100,90\nA,10,100,50\n", 3, "malformed line 1"),
     ("--lots", "# nothing yet\n", 3, "empty"),
+    ("--header", "\ntime,tested,germinated\n0,100,90\n10,100,101\n", 3, "count line 4"),
+    (
+      "--header --lots",
+      "lot,time,tested,germinated\nA,0,100,90\nA,10,100,50\n"
+        + "lot,time,tested,germinated\nB,0,100,95\n",
+      3,
+      "malformed line 4",
+    ),
+    ("--header", "# nothing yet\ntime,tested,germinated", 3, "empty"),
+    ("--header", "", 3, "empty"),
+    ("", "time,tested,germinated\n0,100,90\n10,100,50\n20,100,10\n", 3, "malformed line 1"),
+    (
+      "--header --lots --header",
+      "time,tested,germinated\n0,100,90\n10,100,50\n20,100,10\n",
+      2,
+      "usage",
+    ),
   )
   expect_error(arguments, text, exit_code, message)
 }
@@ -332,9 +381,10 @@ fn entries_of(lines: Collection) -> List<Entry> {
 }
 
 // The report for these data lines, or the word for why they have no fit. Without `--lots`, the
-// names are left out.
+// names are left out. With `--header`, a row of headings comes first.
 fn outcome_of(entries: [Entry], asked: Options) -> Text {
-  var parser = input.Parser.new(asked.layout)
+  var parser = input.Parser.new(asked.layout, asked.has_header)
+  if asked.has_header { parser.feed("Years at 5 °C,Seeds sown,Germinated\n") }
   for entry in entries {
     line = entry.record
     if asked.layout is :named_lots { parser.feed("{entry.lot},") }
@@ -472,4 +522,13 @@ test "P8: every lot has one line, in order of name" (lines: Collection, asked: O
   listed = printed.lines()[3..]
   expect listed.size == expected.size
   for at, label in expected { expect listed[at].starts_with("lot {label.text} ") }
+}
+
+test "P9: an export gets the same report as its data lines alone" (
+  lines: Collection,
+  asked: Options,
+) {
+  entries = entries_of(lines)
+  expect outcome_of(entries, Options { ..asked, has_header: true })
+    == outcome_of(entries, Options { ..asked, has_header: false })
 }

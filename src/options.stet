@@ -6,6 +6,7 @@ pub data Options {
   confidence: Confidence = :ninety_five,
   standard: Standard? = none,
   layout: Layout = :one_lot,
+  has_header: Bool = false,
 }
 
 // Returns none for a usage error.
@@ -34,6 +35,10 @@ pub fn parse(arguments: [Text]) -> Options? {
       }
       ["--lots", ..] => {
         options.layout = :named_lots
+        at += 1
+      }
+      ["--header", ..] => {
+        options.has_header = true
         at += 1
       }
       else => return none
@@ -70,7 +75,8 @@ spec fn is_allowed(arguments: [Text], at: Int) -> Bool {
   if at > 0 and arguments[at - 1] == "--conf" { return word is "90" | "95" | "99" }
   if at > 0 and arguments[at - 1] == "--standard" { return is_standard(word.bytes) }
   not arguments[..at].has(word)
-    and (word == "--lots" or (word is "--conf" | "--standard" and at + 1 < arguments.size))
+    and (word is "--lots" | "--header"
+      or (word is "--conf" | "--standard" and at + 1 < arguments.size))
 }
 
 // Each option has the value that follows its name, or else its default.
@@ -78,6 +84,7 @@ spec fn is_named_by(options: Options, arguments: [Text]) -> Bool {
   (arguments.has("--conf") or options.confidence == :ninety_five)
     and (arguments.has("--standard") or options.standard is none)
     and arguments.has("--lots") == (options.layout is :named_lots)
+    and arguments.has("--header") == options.has_header
     and every at in 1..arguments.size { is_setting(options, arguments[at - 1], arguments[at]) }
 }
 

@@ -13,6 +13,13 @@ test "options come in any order" {
   expect parse_line(line) == Options { confidence: :ninety, standard: 5, layout: :named_lots }
 }
 
+test "--header takes no value, and comes anywhere" {
+  expect parse_line("--header") == Options { has_header: true }
+
+  line = each("--header --lots --conf 90", "--lots --header --conf 90", "--conf 90 --lots --header")
+  expect parse_line(line) == Options { confidence: :ninety, layout: :named_lots, has_header: true }
+}
+
 test "a standard is 1 to 99, and may equal the confidence" {
   for percent in 1..=99 {
     expect parse_line("--conf 99 --standard {percent}")
@@ -30,6 +37,10 @@ test "an option can't be repeated, or lack its value" {
     "--standard 85 85",
     "--standard --lots 85",
     "--lots 2",
+    "--header 1",
+    "--header=1",
+    "--header --header",
+    "--conf --header 90",
     "--lots --conf 90 --lots",
     "--standard 85 --conf",
     "--standard --conf 95",
