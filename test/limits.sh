@@ -15,6 +15,13 @@ expect() {
   fi
 }
 
+# Puts a row of 50 million headings at the top of `in`, and expects the last report again.
+expect_same_with_headings() {
+  { printf '\357\273\277'; head -c 50000000 /dev/zero | tr '\0' ,; printf '\r\n'; cat in; } > export
+  mv export in
+  expect 0 "$(cat out)" '' --header "$@"
+}
+
 # 10,000 times of a million seeds each, in reverse order. The report is from reference.py.
 awk 'BEGIN { for (i = 10000; i > 0; i--) printf "%d,1000000,%d\n", 2 * i, 1000000 - 100 * i }' > in
 expect 0 'trend falling
@@ -24,6 +31,13 @@ deviance 76152715.049 df 9998
 half-life 9999.835
 interval bounded 9999.655 10000.015' ''
 
+cp in data
+expect_same_with_headings
+
+echo 0,1,1 >> in
+expect 3 '' 'error: toomany line 10002' --header
+
+mv data in
 echo 0,1,1 >> in
 expect 3 '' 'error: toomany line 10001'
 
@@ -39,6 +53,7 @@ $(awk 'BEGIN { for (i = 1; i <= 3333; i++) printf "lot %032d %s %s %s\n", i,
   "deviance 0.000 intercept 1.281552 se 0.087029", "half-life 10.000 interval bounded 8.669 11.331",
   "standard 85 time 1.913 interval bounded 0.582 3.243" }')
 lot last all-germinated" '' --lots --standard 85
+expect_same_with_headings --lots --standard 85
 
 # One steep lot, which leaves 4,999 others with |η| from 2,000 to 47 million.
 awk 'BEGIN {
