@@ -1,5 +1,7 @@
 // What the spec says an input means. Only claims use this, and it shares no code or constant with
 // the parser in input.stet, so that one slip can't change both.
+part proofs/grammar
+
 import ./input { BadLine, Layout, Problem }
 import ./records { Entry, Record }
 
