@@ -20,6 +20,8 @@ pub fn parse(arguments: [Text]) -> Options? {
 
     // The arguments so far are a good command line by themselves.
     invariant every done in 0..at { is_allowed(arguments, done) }
+
+    // The options are those that they name.
     invariant is_named_by(options, arguments[..at])
 
     if arguments[..at].has(arguments[at]) { return none }

@@ -18,7 +18,6 @@ pub proof fn header_is_like_deleting(above: [[u8]], headings: [u8], below: [[u8]
     header_is_like_deleting(above, headings, below[..below.size - 1], layout)
   } else {
     skipped_lines_are_no_data(above, layout, true)
-    skipped_lines_are_no_data(above, layout, false)
   }
 }
 
@@ -50,7 +49,6 @@ pub proof fn header_loses_no_data(lines: [[u8]], layout: Layout) {
     header_loses_no_data(above, layout)
     if are_skipped(above) and can_be_headings(line, layout) {
       skipped_lines_are_no_data(above, layout, false)
-      prove with_line([], line, layout) fails :malformed
     }
   }
 }
