@@ -32,6 +32,11 @@ with few tests still gets its times. Options come in any order.
 A lot's own deviance shows whether it follows the shared rate. It's `undetermined` when its tests
 say almost nothing of where its line lies, as when the whole decline falls between two of them.
 
+`--header` takes a spreadsheet's export with its row of headings, with or without `--lots`. It skips
+the first line that isn't blank or a comment, whatever its wording, and an error's line number is
+still the one in your file. If that line has the form of a data line, such as `0,100,90`, it's read
+as data, so that a file without headings doesn't lose its first test.
+
 The maximum is found by Newton's method, however poor the fit, so look at the deviance. The error
 `nonconvergence` is only a last resort, and any input that gets it shows a bug.
 
@@ -40,8 +45,13 @@ The maximum is found by Newton's method, however poor the fit, so look at the de
 grammar as src/grammar.stet states it)
 - An input is accepted exactly when the spec allows it, and each data line gets the values that it
   spells, however the input arrives in pieces. That covers line ends, skipped lines, lots' names,
-  the limits (P3) and the 10,000 data lines.
-- Otherwise the error has the number of the first bad line, and the spec's word for it.
+  the row of headings, the limits (P3) and the 10,000 data lines.
+- Otherwise the error has the number of the first bad line, and the spec's word for it (P10).
+- With `--header`, an input with a row of headings gives the same data lines as it does without the
+  option and that row, or the same error one line further down (P9). That the printed text is then
+  the same is only tested.
+- Adding `--header` changes nothing in how an input is read, unless the input is `malformed` without
+  it.
 
 **Merging, and whether there's a fit** (src/records.stet, src/probit.stet)
 - Merging keeps each time's totals of tested and germinated, and gives exactly the input's times, in
