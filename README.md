@@ -35,12 +35,16 @@ say almost nothing of where its line lies, as when the whole decline falls betwe
 `--header` takes a spreadsheet's export with its row of headings, with or without `--lots`. It skips
 the first line that isn't blank or a comment, whatever its wording, and an error's line number is
 still the one in your file. If that line has the form of a data line, such as `0,100,90`, it's read
-as data, so that a file without headings doesn't lose its first test.
+as data. But in a file without headings, a first test that breaks the format, or that follows a
+byte-order mark, is skipped with no warning. So give `--header` only for a file that has headings.
 
 The maximum is found by Newton's method, however poor the fit, so look at the deviance. The error
 `nonconvergence` is only a last resort, and any input that gets it shows a bug.
 
 ## What's proved
+The proofs cover what the program reads and decides. Its floating-point numbers are only tested, and
+so is printing the report: that each lot gets one line, with the right words and numbers.
+
 **Reading** (src/input.stet, src/line.stet, src/field.stet and src/name.stet, against the spec's
 grammar as src/grammar.stet states it)
 - An input is accepted exactly when the spec allows it, and each data line gets the values that it
@@ -48,8 +52,7 @@ grammar as src/grammar.stet states it)
   the row of headings, the limits (P3) and the 10,000 data lines.
 - Otherwise the error has the number of the first bad line, and the spec's word for it (P10).
 - With `--header`, an input with a row of headings gives the same data lines as it does without the
-  option and that row, or the same error one line further down (P9). That the printed text is then
-  the same is only tested.
+  option and that row, or the same error one line further down (P9).
 - Adding `--header` changes nothing in how an input is read, unless the input is `malformed` without
   it.
 
@@ -59,18 +62,17 @@ grammar as src/grammar.stet states it)
 - The test for a finite fit says yes exactly when some germinated seed is earlier than a failed one,
   and some failed seed is earlier than a germinated one (P1).
 - Shuffling or splitting the data lines, within the limit of 10,000, leaves the merged totals
-  unchanged, and the fit depends on nothing else (P4). That the printed text is then the same is
-  only tested.
+  unchanged, and the fit depends on nothing else (P4).
 
 **Collections** (src/collection.stet, src/joint.stet)
 - The fit lists every lot of the input once, in byte order of name. Each lot's totals are the merge
   of its own lines, and of no others. Shuffling or splitting the lines leaves those totals unchanged,
-  and the fit depends on nothing else (P8). That each lot then gets one printed line is only tested.
+  and the fit depends on nothing else (P8). That each lot's numbers then come from its own totals
+  is only tested.
 - A lot is `all-germinated` or `none-germinated` exactly when its seeds call for that, and the
   degrees of freedom are R18's.
 - The error is `times` or `separated` exactly when R15 says so of the data lines (P7).
-- A lot by itself gets exactly the fit, or the error, that it gets without `--lots` (P7). That the
-  printed numbers are then the same is only tested.
+- A lot by itself gets exactly the fit, or the error, that it gets without `--lots` (P7).
 
 **The command** (src/main.stet, src/options.stet)
 - A command line is accepted exactly when the spec allows it, and each option gets the value that
@@ -80,10 +82,11 @@ grammar as src/grammar.stet states it)
 - Data that have a finite fit end in a report, in `nonconvergence` or in a failed write. The error is
   `nonconvergence` exactly when the search gives up. That it never does is only tested.
 - A run either writes one report and exits with 0, or reports one error and doesn't exit with 0.
-  After an error, standard output is empty, unless it was that write that failed. The report is made
-  from the fit of the lines that were read, with the options that the arguments name. Each interval
-  that was worked out, for any lot or standard, is bounded exactly when the trend isn't `none`. That
-  the slope's test of significance is R11's is only tested.
+  After an error, standard output is empty, unless it was that write that failed.
+- The code that makes the report is given the fit of your lines, and your options. That it then
+  gives a time for your `--standard` is only tested.
+- Each interval that's worked out, for any lot or standard, is bounded exactly when the trend isn't
+  `none`. That the trend itself is right (R11) is only tested.
 - The program doesn't panic, unless its input has more than 2^63 lines or the check below fails.
   Running out of memory isn't covered, and nor is how long a run takes.
 
