@@ -281,6 +281,43 @@ test "a spreadsheet's export of a collection" with scenarios {
   expect_report("--lots --header --standard 85", text, expected)
 }
 
+test "a byte-order mark hides no test, comment or blank line" with scenarios {
+  (arguments, top) = each(
+    ("--header", "\u{feff}"),
+    ("--header", "\u{feff}# cold room\r\n\u{feff}\r\ntime,tested,germinated\r\n"),
+    ("", "\u{feff}"),
+  )
+  expected = """
+    trend falling
+    intercept 1.493072 se 0.160452
+    slope -0.11156109 se 0.01156590
+    deviance 19.700 df 1
+    half-life 13.383
+    interval bounded 11.897 15.008
+    """
+  expect_report(arguments, "{top}0,100,99\n10,100,50\n20,100,30\n", expected)
+}
+
+test "a byte-order mark hides no lot in joined exports" with scenarios {
+  text = "\u{feff}C,5,20,20\r\nA,0,100,90\r\n#12,0,100,95\r\n\u{feff}A,10,100,50\r\nA,20,100,10\r\n"
+  expected = """
+    trend falling
+    slope -0.12815516 se 0.01208741
+    deviance 0.000 df 1
+    lot A deviance 0.000 intercept 1.281552 se 0.148930 half-life 10.000 interval bounded 8.646 11.354
+    lot C all-germinated
+    """
+  expect_report(each("--lots --header", "--lots"), text, expected)
+}
+
+test "a byte-order mark hides no bad line" with scenarios {
+  (arguments, text, message) = each(
+    ("--header --lots", "\u{feff}A,0,100,101\nA,10,100,50\nA,20,100,10\n", "count line 1"),
+    ("", "\u{feff}0,100,99\n \u{feff}10,100,50\n20,100,30\n", "malformed line 2"),
+  )
+  expect_error(arguments, text, 3, message)
+}
+
 test "each failure has its word and its exit code" with scenarios {
   (arguments, text, exit_code, message) = each(
     ("", "0,10,10\n10,10,5\n20,10,0\n", 4, "separated"),
