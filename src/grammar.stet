@@ -22,11 +22,19 @@ pub spec fn row_of(entry: Entry) -> Row {
 // The first bad line, counting all lines from 1.
 pub spec data Refusal { problem: Problem, number: Int }
 
-// The data lines of a whole input, in order. `line_list` ends a line at LF or CRLF, and lets the
-// last line end be missing.
+// The data lines of a whole input, in order.
 pub spec fn data_in(text: [u8], layout: Layout, has_header: Bool) -> [Row] fails Refusal {
-  data_in_lines(text.line_list(), layout, has_header)
+  data_in_lines(lines_in(text), layout, has_header)
 }
+
+// `line_list` ends a line at LF or CRLF, and lets the last line end be missing.
+pub spec fn lines_in(text: [u8]) -> [[u8]] { text.line_list().map(line => without_bom(line)) }
+
+// A byte-order mark.
+pub spec fn bom() -> [u8] { [0xef, 0xbb, 0xbf] }
+
+// R21: one mark at the very start of a line is ignored.
+pub spec fn without_bom(line: [u8]) -> [u8] { line.strip_prefix(bom()) else line }
 
 pub spec fn data_in_lines(lines: [[u8]], layout: Layout, has_header: Bool) -> [Row] fails Refusal {
   line = lines.last() else return []

@@ -40,7 +40,7 @@ pub spec fn Parser.text(self) -> [u8] { @ended + @partial_line() }
 // Whether the parser holds what the spec makes of the lines that have ended. This isn't a claim on
 // the type, since a parser that has failed needn't keep it, and mustn't be fed again.
 pub spec fn Parser.is_consistent(self) -> Bool {
-  is_whole_lines(@ended)
+  grammar.is_whole_lines(@ended)
     and @line.layout == @layout
     and not @line.text.has('\n')
     and (@has_held_cr or @line.text.last() != '\r')

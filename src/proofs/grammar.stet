@@ -1,4 +1,5 @@
-// What `--header` promises, said by comparing it with reading without it.
+// What the spec promises of `--header` and of bytes that can't be seen. The parser is proved to
+// follow the grammar, so these hold of it too.
 part of grammar
 
 // P9 and P10: an export reads as it does once its row of headings is deleted, except that a bad
@@ -50,5 +51,44 @@ pub proof fn header_loses_no_data(lines: [[u8]], layout: Layout) {
     if are_skipped(above) and can_be_headings(line, layout) {
       skipped_lines_are_no_data(above, layout, false)
     }
+  }
+}
+
+// P11: putting a byte-order mark at the start of a line that has none changes neither the data nor
+// the error.
+pub proof fn bom_changes_nothing(above: [u8], rest: [u8], layout: Layout, has_header: Bool) {
+  require is_whole_lines(above), not rest.starts_with(bom())
+
+  spec plain = data_in(above + rest, layout, has_header)
+  spec marked = data_in(above + bom() + rest, layout, has_header)
+  claim if plain succeeds { marked succeeds and marked == plain }
+  claim if plain fails refusal { marked fails refusal }
+
+  lines_of_joined(above, rest)
+  lines_of_joined(above, bom() + rest)
+  lines_after_bom(rest)
+}
+
+pub spec fn is_whole_lines(text: [u8]) -> Bool { text.size == 0 or text[text.size - 1] == '\n' }
+
+pub proof fn lines_of_joined(above: [u8], rest: [u8]) {
+  require is_whole_lines(above)
+  claim lines_in(above + rest) == lines_in(above) + lines_in(rest)
+}
+
+// A mark with nothing after it is one more line, which is blank.
+proof fn lines_after_bom(text: [u8]) {
+  require not text.starts_with(bom())
+  claim lines_in(bom() + text) == if text.size == 0 { [text] } else { lines_in(text) }
+
+  spec end = text.find_or_end('\n')
+  prove (bom() + text).find_or_end('\n') == 3 + end
+  if text.size > 0 {
+    spec lines = text.line_list()
+    prove (bom() + text).line_list() == [bom() + lines[0]] + lines[1..] by {
+      unfold (bom() + text).line_list() 1
+    }
+
+    prove not lines[0].starts_with(bom())
   }
 }

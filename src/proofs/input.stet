@@ -1,12 +1,10 @@
 // Lemmas about how a text falls into lines, for the proofs of `Parser`.
 part of input
 
-spec fn is_whole_lines(text: [u8]) -> Bool { text.size == 0 or text[text.size - 1] == '\n' }
-
 spec fn without_cr(line: [u8]) -> [u8] { line.strip_suffix("\r") else line }
 
 proof fn one_more_line(text: [u8], line: [u8]) {
-  require is_whole_lines(text), not line.has('\n')
+  require grammar.is_whole_lines(text), not line.has('\n')
   claim (text + line + ['\n']).line_list() == text.line_list() + [without_cr(line)]
 }
 
@@ -33,7 +31,7 @@ proof fn first_bad_line_decides(
   has_header: Bool,
   bad: BadLine,
 ) {
-  require is_whole_lines(text), grammar.is_refused_as(text, layout, has_header, bad)
+  require grammar.is_whole_lines(text), grammar.is_refused_as(text, layout, has_header, bad)
   claim grammar.is_refused_as(text + more, layout, has_header, bad)
 
   later_lines_change_nothing(text.line_list(), more.line_list(), layout, has_header)
