@@ -14,6 +14,16 @@ pub data BadLine { problem: Problem, number: Int }
 
 pub type Entries = List<Entry> where it.size <= max_records
 
+// How much of a byte-order mark the line is so far. It's `past` once it's anything else, or more.
+type BomStage = start | one_byte | two_bytes | whole | past
+
+table next_bom_stage(stage: BomStage, byte: u8) -> BomStage {
+  :start     | 0xef => :one_byte
+  :one_byte  | 0xbb => :two_bytes
+  :two_bytes | 0xbf => :whole
+  _          | _    => :past
+}
+
 // Takes the input in pieces of any size, and keeps none of its text, since a line may be of any
 // length.
 pub type Parser {
@@ -22,30 +32,34 @@ pub type Parser {
   is_header_due: Bool,  // The next line that isn't blank or a comment may be the row of headings.
   entries: Entries = [],
   line: Line,
+  bom_stage: BomStage = :start,
   has_held_cr: Bool = false,  // The last byte was a CR, which is kept back in case an LF follows.
   lines_read: Int = 0,
-  ended: ProofOnly<List<u8>> = proof_only([]),  // The input up to its last line feed.
+  ended: ProofOnly<List<u8>> = proof_only([]),         // The input up to its last line feed.
+  partial_line: ProofOnly<List<u8>> = proof_only([]),  // The input since then.
 }
 
 spec fn Parser.rows(self) -> [grammar.Row] { @entries.map(entry => grammar.row_of(entry)) }
 
-// The input since its last line feed.
-spec fn Parser.partial_line(self) -> [u8] {
+// What's been kept of the partial line.
+spec fn Parser.kept(self) -> [u8] {
   if @has_held_cr { @line.text + ['\r'] } else { @line.text }
 }
 
 // All that the parser has been fed.
-pub spec fn Parser.text(self) -> [u8] { @ended + @partial_line() }
+pub spec fn Parser.text(self) -> [u8] { @ended + @partial_line }
 
 // Whether the parser holds what the spec makes of the lines that have ended. This isn't a claim on
 // the type, since a parser that has failed needn't keep it, and mustn't be fed again.
 pub spec fn Parser.is_consistent(self) -> Bool {
   grammar.is_whole_lines(@ended)
     and @line.layout == @layout
-    and not @line.text.has('\n')
+    and not @partial_line.has('\n')
+    and @bom_stage == bom_stage_of(@partial_line)
+    and @kept() == grammar.without_bom(@partial_line)
     and (@has_held_cr or @line.text.last() != '\r')
-    and @lines_read == @ended.line_list().size
-    and @is_header_due == (@has_header and grammar.are_skipped(@ended.line_list()))
+    and @lines_read == grammar.lines_in(@ended).size
+    and @is_header_due == (@has_header and grammar.are_skipped(grammar.lines_in(@ended)))
     and grammar.is_read_as(@ended, @layout, @has_header, @entries)
 }
 
@@ -100,13 +114,17 @@ fn Parser.add(edit self, byte: u8) {
   }
 
   if byte == '\n' {
-    spec ended = @ended + @partial_line() + ['\n']
-    proof one_more_line(@ended, @partial_line())
+    spec ended = @ended + @partial_line + ['\n']
+    proof one_more_line(@ended, @partial_line)
     @end_line()
     @ended = proof_only(ended)
+    @partial_line = proof_only([])
+    @bom_stage = :start
     @has_held_cr = false
   } else {
+    proof one_more_byte(@partial_line, byte)
     @continue_line(byte)
+    @partial_line = proof_only(@partial_line + [byte])
   }
 }
 
@@ -117,6 +135,10 @@ fn Parser.continue_line(edit self, byte: u8) {
   if @has_held_cr { @line.add('\r') }
   if byte != '\r' { @line.add(byte) }
   @has_held_cr = byte == '\r'
+
+  // Part of a byte-order mark is ordinary bytes, so the line only starts again after a whole one.
+  @bom_stage = next_bom_stage(@bom_stage, byte)
+  if @bom_stage is :whole { @line = Line.new(@layout) }
 }
 
 // Reads the last line, if it had no line end, and returns all the entries.

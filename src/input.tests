@@ -62,7 +62,7 @@ test "a line that breaks the grammar is malformed" {
     "\r",
     "1\r,2,1",
     "\u{c}1,2,1",
-    "\u{feff}1,2,1",
+    "\u{feff}\u{feff}1,2,1",
     "١,2,1",
     "{huge},0,x",
   )
@@ -131,8 +131,9 @@ test "the row of headings is skipped, whatever its wording" {
     "germinated,tested,time",
     "Years at 5 °C,Seeds sown,\"Germinated, day 28\"",
     "\"unclosed",
-    "\u{feff}",
-    "\u{feff}# of years",
+    "\u{feff}t,n,y",
+    "\u{feff}\u{feff}",
+    " \u{feff}# of years",
   )
   top = above + headings + each("\n", "\r\n")
   expect parse_export("{top}1,2,1") == [entry_of("")]
@@ -141,7 +142,7 @@ test "the row of headings is skipped, whatever its wording" {
 }
 
 test "headings may hold any bytes, however the input is cut up" (bytes: List<u8>, extra_bytes: u8) {
-  text = concat(["\u{feff}", bytes.filter(byte => byte != '\n'), "\r\n1,2,1"])
+  text = concat(["\u{feff}t", bytes.filter(byte => byte != '\n'), "\r\n1,2,1"])
   var parser = Parser.new(:one_lot, has_header: true)
   for chunk in text.chunks(1 + Int(extra_bytes)) { parser.feed(chunk) }
   expect parser.finish() == [entry_of("")]
@@ -167,6 +168,22 @@ test "a line in the form of data is never taken for headings" {
     == [entry_of("A"), entry_of("B")]
   expect parse_export("1,2,3\n1,2,1") fails BadLine { problem: :count, number: 1 }
   expect parse_export("20001,2,1\n1,2,1") fails BadLine { problem: :range, number: 1 }
+}
+
+test "a byte-order mark at the start of any line is ignored, however the input is cut up" {
+  lines = ["# lots", "", " \r", "lot,t,n,y", "A,1,2,1\r", " B,1,2,1", ""]
+  text = lines.map(line => "\u{feff}{line}").join("\n")
+  var parser = Parser.new(:named_lots, has_header: true)
+  for chunk in text.bytes.chunks(each(1..=4)) { parser.feed(chunk) }
+  expect parser.finish() == [entry_of("A"), entry_of("B")]
+}
+
+test "a second byte-order mark, part of one or a later one is ordinary bytes" {
+  bom = "\u{feff}".bytes
+  start = each(concat([bom, bom]), concat([" ", bom]), copy bom[..1], copy bom[..2], copy bom[1..])
+  line = concat([start, each("", "\r\n", "# note", "1,2,1")])
+  expect parse(line) fails BadLine { problem: :malformed, number: 1 }
+  expect parse_export(concat([line, "\n1,2,1"])) == [entry_of("")]
 }
 
 test "records read back as written, however the input is cut up" (

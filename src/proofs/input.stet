@@ -3,9 +3,30 @@ part of input
 
 spec fn without_cr(line: [u8]) -> [u8] { line.strip_suffix("\r") else line }
 
+spec fn bom_stage_of(line: [u8]) -> BomStage {
+  match line {
+    [] => :start
+    [0xef] => :one_byte
+    [0xef, 0xbb] => :two_bytes
+    [0xef, 0xbb, 0xbf] => :whole
+    else => :past
+  }
+}
+
+proof fn one_more_byte(line: [u8], byte: u8) {
+  spec stage = next_bom_stage(bom_stage_of(line), byte)
+  claim bom_stage_of(line + [byte]) == stage
+  claim grammar.without_bom(line + [byte])
+    == if stage is :whole { [] } else { grammar.without_bom(line) + [byte] }
+}
+
 proof fn one_more_line(text: [u8], line: [u8]) {
   require grammar.is_whole_lines(text), not line.has('\n')
-  claim (text + line + ['\n']).line_list() == text.line_list() + [without_cr(line)]
+  claim grammar.lines_in(text + line + ['\n'])
+    == grammar.lines_in(text) + [without_cr(grammar.without_bom(line))]
+
+  prove (text + line + ['\n']).line_list() == text.line_list() + [without_cr(line)]
+  prove grammar.without_bom(without_cr(line)) == without_cr(grammar.without_bom(line))
 }
 
 proof fn later_lines_change_nothing(
@@ -34,5 +55,6 @@ proof fn first_bad_line_decides(
   require grammar.is_whole_lines(text), grammar.is_refused_as(text, layout, has_header, bad)
   claim grammar.is_refused_as(text + more, layout, has_header, bad)
 
-  later_lines_change_nothing(text.line_list(), more.line_list(), layout, has_header)
+  grammar.lines_of_joined(text, more)
+  later_lines_change_nothing(grammar.lines_in(text), grammar.lines_in(more), layout, has_header)
 }
