@@ -318,6 +318,16 @@ test "a byte-order mark hides no bad line" with scenarios {
   expect_error(arguments, text, 3, message)
 }
 
+test "a carriage return hides no test in a comment or the headings" with scenarios {
+  (arguments, text, number) = each(
+    ("", "\n# note\r0,100,99\n10,100,50\n20,100,30\n", 2),
+    ("--header", "t,n,y\r0,100,99\n10,100,50\n20,100,30\n", 1),
+    ("--header", "t,n,y\r0,100,99\r10,100,50\r20,100,30\r", 1),
+    ("", "0,100,99\n10,100,50\n20,100,30\n# note\r", 4),
+  )
+  expect_error(arguments, text, 3, "malformed line {number}")
+}
+
 test "each failure has its word and its exit code" with scenarios {
   (arguments, text, exit_code, message) = each(
     ("", "0,10,10\n10,10,5\n20,10,0\n", 4, "separated"),
