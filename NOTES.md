@@ -23,14 +23,14 @@ headings in that very form, such as `1,2,3`, still have to be deleted by hand.
 8. A lot fitted by itself gets the same numbers with `--lots` as without, to the last digit (P7).
 9. An export with `--header` gets exactly the report that I get without it by deleting its row of
    headings (R20, P9).
-10. An error's line number is the one that I see in my file (P10).
+10. An error's line number is its line's number in my file, counting line feeds (P10).
 11. Putting a byte-order mark at the start of a line that has none never changes the report or the
     error (R21, P11).
+12. An input with a carriage return that isn't just before a line feed never gets a report
+    (R22, P12).
 
 ## Other rules that a user would notice
-- A carriage return counts as a line end only just before a line feed. Anywhere else in a data line
-  it's `malformed`, even as the last byte of the input.
-- A comment may hold any bytes, ASCII or not.
+- A comment may hold any bytes that R22 allows, ASCII or not.
 - With `--header` and no headings, a first data line that's `malformed` is taken for the headings.
 - Quotes mean nothing, so a line break inside a quoted heading ends the row.
 - A number with any count of digits is `range` or `count` if it's too large, and not `malformed`.

@@ -44,19 +44,19 @@ pub spec fn data_in_lines(lines: [[u8]], layout: Layout, has_header: Bool) -> [R
   with_line(earlier, line, layout) catch problem { fail Refusal { problem, number: lines.size } }
 }
 
-// A blank line or a comment.
+// A blank line or a comment. By R22, neither holds a carriage return, and nor do headings.
 pub spec fn is_skipped(line: [u8]) -> Bool {
   content = trimmed(line)
-  content.size == 0 or content[0] == '#'
+  not line.has('\r') and (content.size == 0 or content[0] == '#')
 }
 
 pub spec fn are_skipped(lines: [[u8]]) -> Bool {
   every line in lines { is_skipped(line) }
 }
 
-// R20: headings may be anything that hasn't the form of a data line.
+// R20: headings may be anything else that hasn't the form of a data line.
 pub spec fn can_be_headings(line: [u8], layout: Layout) -> Bool {
-  not is_skipped(line) and (row_in(line, layout) fails :malformed)
+  not line.has('\r') and not is_skipped(line) and (row_in(line, layout) fails :malformed)
 }
 
 // The data lines after one more line of input, other than the row of headings.

@@ -92,3 +92,71 @@ proof fn lines_after_bom(text: [u8]) {
     prove not lines[0].starts_with(bom())
   }
 }
+
+// P12: an input with a carriage return that isn't just before a line feed is refused, so no test
+// can be lost behind one.
+pub proof fn stray_cr_is_refused(text: [u8], at: Int, layout: Layout, has_header: Bool) {
+  require is_stray_cr(text, at)
+  claim data_in(text, layout, has_header) fails
+
+  stray_cr_is_in_a_line(text, at)
+  accepted_lines_have_no_cr(lines_in(text), layout, has_header)
+}
+
+spec fn is_stray_cr(text: [u8], at: Int) -> Bool {
+  0 <= at < text.size and text[at] == '\r' and (at == text.size - 1 or text[at + 1] != '\n')
+}
+
+proof fn stray_cr_is_in_a_line(text: [u8], at: Int) {
+  require is_stray_cr(text, at)
+  decreases text.size
+  claim any line in lines_in(text) { line.has('\r') }
+
+  spec end = text.find_or_end('\n')
+  if at < end {
+    prove text.line_list()[0][at] == '\r'
+    prove lines_in(text)[0].has('\r')
+  } else {
+    stray_cr_is_in_a_line(text[end + 1..], at - end - 1)
+    lines_of_joined(text[..end + 1], text[end + 1..])
+  }
+}
+
+proof fn accepted_lines_have_no_cr(lines: [[u8]], layout: Layout, has_header: Bool) {
+  decreases lines.size
+  claim if data_in_lines(lines, layout, has_header) succeeds {
+    every line in lines { not line.has('\r') }
+  }
+
+  if lines.last() is some(line) {
+    accepted_lines_have_no_cr(lines[..lines.size - 1], layout, has_header)
+    cr_is_malformed(line, layout)
+  }
+}
+
+pub proof fn cr_is_malformed(line: [u8], layout: Layout) {
+  claim if line.has('\r') { row_in(line, layout) fails :malformed }
+
+  (name, rest) = line.cut(',')
+  spec numbers = if layout is :one_lot { line } else { rest else [] }
+  trimming_keeps_cr(name)
+  trimming_keeps_cr(numbers)
+  cr_is_in_no_number(trimmed(numbers))
+}
+
+proof fn cr_is_in_no_number(line: [u8]) {
+  claim if line.has('\r') { numbers_in(line) fails :malformed }
+
+  spec fields = line.parts(',')
+  if fields.size == 3 {
+    prove line == fields[0] + [','] + fields[1] + [','] + fields[2]
+    trimming_keeps_cr(fields[0])
+    trimming_keeps_cr(fields[1])
+    trimming_keeps_cr(fields[2])
+  }
+}
+
+proof fn trimming_keeps_cr(text: [u8]) {
+  claim trimmed(text).has('\r') == text.has('\r')
+  claim if text.has('\r') { not is_number(trimmed(text)) and not is_time(trimmed(text)) }
+}
