@@ -181,7 +181,7 @@ fn Parser.end_line(edit self) {
   if not @line.is_skipped() {
     // A line in the form of data is never taken for headings, or a file without any would silently
     // lose its first test.
-    if not (@is_header_due and @line.is_malformed()) {
+    if not (@is_header_due and @line.can_be_headings()) {
       if @entries.size == max_records { fail BadLine { problem: :toomany, number } }
       entry = @line.entry() catch problem { fail BadLine { problem, number } }
       @entries.push(entry)

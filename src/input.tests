@@ -141,8 +141,11 @@ test "the row of headings is skipped, whatever its wording" {
   expect parse_export(top).is_empty() and parse_export(above + headings).is_empty()
 }
 
-test "headings may hold any bytes, however the input is cut up" (bytes: List<u8>, extra_bytes: u8) {
-  text = concat(["\u{feff}t", bytes.filter(byte => byte != '\n'), "\r\n1,2,1"])
+test "headings may hold any bytes but CR and LF, however the input is cut up" (
+  bytes: List<u8>,
+  extra_bytes: u8,
+) {
+  text = concat(["\u{feff}t", bytes.filter(byte => byte is not '\r' | '\n'), "\r\n1,2,1"])
   var parser = Parser.new(:one_lot, has_header: true)
   for chunk in text.chunks(1 + Int(extra_bytes)) { parser.feed(chunk) }
   expect parser.finish() == [entry_of("")]
@@ -184,6 +187,21 @@ test "a second byte-order mark, part of one or a later one is ordinary bytes" {
   line = concat([start, each("", "\r\n", "# note", "1,2,1")])
   expect parse(line) fails BadLine { problem: :malformed, number: 1 }
   expect parse_export(concat([line, "\n1,2,1"])) == [entry_of("")]
+}
+
+test "a line with a stray carriage return is malformed, whatever else it is" {
+  line = each("", " \t", "# note", "\u{feff}#", "t,n,y", "1,2,1", "A,1,2,3").bytes
+  at = each(0..=line.size)
+  text = concat(["\r\n", line[..at], "\r", line[at..], each("", "\r\n")])
+  expect parse_as(each(Layout.all), text, each(false, true)) fails BadLine {
+    problem: :malformed,
+    number: 2,
+  }
+}
+
+test "a comment with a stray carriage return can be data line 10001" {
+  text = "t,n,y\n" + "1,2,1\n".repeat(10_000) + each("#\r", "#\r1,2,1\n")
+  expect parse_export(text) fails BadLine { problem: :toomany, number: 10_002 }
 }
 
 test "records read back as written, however the input is cut up" (

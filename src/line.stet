@@ -13,6 +13,7 @@ type Place = blank | comment | lot | time | tested | germinated
 pub type Line {
   pub readonly layout: Layout,
   place: Place = :blank,
+  has_cr: Bool = false,  // It may look like a line end, so skipping the line could hide a test.
   lot: NameField = NameField.new(),
   time: Field = Field.new(),
   tested: Field = Field.new(),
@@ -20,6 +21,7 @@ pub type Line {
   pub readonly text: ProofOnly<List<u8>> = proof_only([]),  // All that has been added.
 }
   claim (@place is :blank) == is_blank(@text) and (@place is :comment) == is_comment(@text)
+  claim @has_cr == @text.has('\r')
   claim is_named(@text, @layout, @place, @lot.text)
   claim is_split_into(
     numbers_part(@text, @layout),
@@ -39,6 +41,7 @@ pub fn Line.add(edit self, byte: u8) {
   claim @text == old @text + [byte] and @layout == old @layout
 
   proof first_mark_decides(@text, byte)
+  if byte == '\r' { @has_cr = true }
   if @place is :blank and byte is not ' ' | '\t' {
     @place = if byte == '#' { :comment } else if @layout is :named_lots { :lot } else { :time }
   }
@@ -56,16 +59,17 @@ pub fn Line.add(edit self, byte: u8) {
 }
 
 pub fn Line.is_skipped(self) -> Bool {
-  claim result == (is_blank(@text) or is_comment(@text))
+  claim result == grammar.is_skipped(@text)
 
-  @place is :blank | :comment
+  not @has_cr and @place is :blank | :comment
 }
 
-pub fn Line.is_malformed(self) -> Bool {
+pub fn Line.can_be_headings(self) -> Bool {
   proved require not @is_skipped()
 
-  claim result == (grammar.row_in(@text, @layout) fails :malformed)
+  claim result == grammar.can_be_headings(@text, @layout)
 
+  if @has_cr { return false }
   _ = @entry() catch problem { return problem is :malformed }
   false
 }
@@ -79,6 +83,9 @@ pub fn Line.entry(self) -> Entry {
   claim if succeeds { grammar.row_of(result) == grammar.row_in(@text, @layout) }
   claim if fails problem { grammar.row_in(@text, @layout) fails problem }
 
+  proof grammar.cr_is_malformed(@text, @layout)
+  if @has_cr { fail Problem.malformed }
+
   lot = match @layout {
     :one_lot => ""
     :named_lots => @lot.name() else fail Problem.malformed
@@ -90,7 +97,7 @@ pub fn Line.entry(self) -> Entry {
 // A number that's too large is refused by `check`, and so only after all the fields have passed
 // their grammar.
 fn Line.record(self) -> Record {
-  proved require not @is_skipped()
+  proved require @place is not :blank | :comment
 
   spec content = grammar.trimmed(numbers_part(@text, @layout))
   claim succeeds == (grammar.numbers_in(content) succeeds)

@@ -53,6 +53,11 @@ $(awk 'BEGIN { for (i = 1; i <= 3333; i++) printf "lot %032d %s %s %s\n", i,
   "deviance 0.000 intercept 1.281552 se 0.087029", "half-life 10.000 interval bounded 8.669 11.331",
   "standard 85 time 1.913 interval bounded 0.582 3.243" }')
 lot last all-germinated" '' --lots --standard 85
+
+# The same, with a byte-order mark and CRLF on every line.
+LC_ALL=C awk '{ printf "\357\273\277%s\r\n", $0 }' in > export
+mv export in
+expect 0 "$(cat out)" '' --lots --standard 85
 expect_same_with_headings --lots --standard 85
 
 # One steep lot, which leaves 4,999 others with |η| from 2,000 to 47 million.
@@ -69,6 +74,12 @@ $(awk 'BEGIN { for (i = 0; i < 4999; i++) printf "lot B%04d deviance 0.000 undet
 # A lot for every line.
 awk 'BEGIN { for (i = 0; i < 10000; i++) printf "%d,%d,10,5\n", i, i }' > in
 expect 4 '' 'error: times' --lots
+
+# A stray carriage return, at the end of a huge comment or row of headings.
+for first in '#' t; do
+  { printf '\n%s' "$first"; head -c 50000000 /dev/zero | tr '\0' ,; printf '\r0,40,30\n'; } > in
+  expect 3 '' 'error: malformed line 2' --header
+done
 
 # Skipped lines and the length of a line have no limit.
 {
