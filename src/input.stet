@@ -136,6 +136,8 @@ fn Parser.continue_line(edit self, byte: u8) {
   if byte != '\r' { @line.add(byte) }
   @has_held_cr = byte == '\r'
 
+  if @bom_stage is :past { return }
+
   // Part of a byte-order mark is ordinary bytes, so the line only starts again after a whole one.
   @bom_stage = next_bom_stage(@bom_stage, byte)
   if @bom_stage is :whole { @line = Line.new(@layout) }
