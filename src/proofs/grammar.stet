@@ -71,7 +71,7 @@ pub proof fn bom_changes_nothing(above: [u8], rest: [u8], layout: Layout, has_he
 
 pub spec fn is_whole_lines(text: [u8]) -> Bool { text.size == 0 or text[text.size - 1] == '\n' }
 
-pub proof fn lines_of_joined(above: [u8], rest: [u8]) {
+proof fn lines_of_joined(above: [u8], rest: [u8]) {
   require is_whole_lines(above)
   claim lines_in(above + rest) == lines_in(above) + lines_in(rest)
 }
@@ -83,14 +83,6 @@ proof fn lines_after_bom(text: [u8]) {
 
   spec end = text.find_or_end('\n')
   prove (bom() + text).find_or_end('\n') == 3 + end
-  if text.size > 0 {
-    spec lines = text.line_list()
-    prove (bom() + text).line_list() == [bom() + lines[0]] + lines[1..] by {
-      unfold (bom() + text).line_list() 1
-    }
-
-    prove not lines[0].starts_with(bom())
-  }
 }
 
 // P12: an input with a carriage return that isn't just before a line feed is refused, so no test
@@ -113,13 +105,7 @@ proof fn stray_cr_is_in_a_line(text: [u8], at: Int) {
   claim any line in lines_in(text) { line.has('\r') }
 
   spec end = text.find_or_end('\n')
-  if at < end {
-    prove text.line_list()[0][at] == '\r'
-    prove lines_in(text)[0].has('\r')
-  } else {
-    stray_cr_is_in_a_line(text[end + 1..], at - end - 1)
-    lines_of_joined(text[..end + 1], text[end + 1..])
-  }
+  if at > end { stray_cr_is_in_a_line(text[end + 1..], at - end - 1) }
 }
 
 proof fn accepted_lines_have_no_cr(lines: [[u8]], layout: Layout, has_header: Bool) {
@@ -149,7 +135,6 @@ proof fn cr_is_in_no_number(line: [u8]) {
 
   spec fields = line.parts(',')
   if fields.size == 3 {
-    prove line == fields[0] + [','] + fields[1] + [','] + fields[2]
     trimming_keeps_cr(fields[0])
     trimming_keeps_cr(fields[1])
     trimming_keeps_cr(fields[2])

@@ -55,6 +55,5 @@ proof fn first_bad_line_decides(
   require grammar.is_whole_lines(text), grammar.is_refused_as(text, layout, has_header, bad)
   claim grammar.is_refused_as(text + more, layout, has_header, bad)
 
-  grammar.lines_of_joined(text, more)
   later_lines_change_nothing(grammar.lines_in(text), grammar.lines_in(more), layout, has_header)
 }
