@@ -35,8 +35,14 @@ say almost nothing of where its line lies, as when the whole decline falls betwe
 `--header` takes a spreadsheet's export with its row of headings, with or without `--lots`. It skips
 the first line that isn't blank or a comment, whatever its wording, and an error's line number is
 still the one in your file. If that line has the form of a data line, such as `0,100,90`, it's read
-as data. But in a file without headings, a first test that breaks the format, or that follows a
-byte-order mark, is skipped with no warning. So give `--header` only for a file that has headings.
+as data. But in a file without headings, a first test that breaks the format is skipped with no
+warning. So give `--header` only for a file that has headings.
+
+One byte-order mark at the very start of any line is ignored, so exports can be joined and sorted.
+A second mark, part of one, or one later in the line is ordinary bytes, which break a test's format.
+Lines end in LF or CRLF. A line with a carriage return anywhere else is refused by its number, even
+if it's a comment or headings. Before you join files, see that each ends in a line end, or a comment
+on its last line will swallow the next file's first line.
 
 The maximum is found by Newton's method, however poor the fit, so look at the deviance. The error
 `nonconvergence` is only a last resort, and any input that gets it shows a bug.
@@ -55,6 +61,9 @@ grammar as src/grammar.stet states it)
   option and that row, or the same error one line further down (P9).
 - Adding `--header` changes nothing in how an input is read, unless the input is `malformed` without
   it.
+- Putting a byte-order mark at the start of a line that has none gives the same data lines, or the
+  same error on the same line (P11).
+- An input with a carriage return that isn't just before a line feed is always refused (P12).
 
 **Merging, and whether there's a fit** (src/records.stet, src/probit.stet)
 - Merging keeps each time's totals of tested and germinated, and gives exactly the input's times, in
