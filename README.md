@@ -29,8 +29,13 @@ with few tests still gets its times. Options come in any order.
     lot B deviance 0.000 undetermined
     lot C all-germinated
 
-A lot's own deviance shows whether it follows the shared rate. It's `undetermined` when its tests
-say almost nothing of where its line lies, as when the whole decline falls between two of them.
+A lot's own deviance shows how far its tests lie from its fitted line, but not which lot is at fault.
+A lot with a long span of times can set the shared rate, so a large deviance is a reason to check
+every lot's lines. Type `2020` for `20` in one lot, and that lot can fit well while a good one gets
+the large deviance.
+
+A lot is `undetermined` when its tests say almost nothing of where its line lies, as when the whole
+decline falls between two of them.
 
 `--header` takes a spreadsheet's export with its row of headings, with or without `--lots`. It skips
 the first line that isn't blank or a comment, whatever its wording, and an error's line number is

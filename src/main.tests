@@ -249,6 +249,18 @@ test "a lot whose decline falls between two distant tests is undetermined" with 
   expect_report("--lots", text, expected)
 }
 
+test "a lot with a long span sets the rate, and the other gets the large deviance" with scenarios {
+  text = "A,0,100,90\nA,10,100,50\nA,20,100,10\nB,0,100,95\nB,2020,100,22\n"
+  expected = """
+    trend falling
+    slope -0.00121663 se 0.00012727
+    deviance 144.164 df 2
+    lot A deviance 144.138 intercept 0.012166 se 0.072373 half-life 10.000 interval bounded -109.103 129.103
+    lot B deviance 0.025 intercept 1.673142 se 0.215374 half-life 1375.231 interval bounded 1179.561 1567.182
+    """
+  expect_report("--lots", text, expected)
+}
+
 test "--header skips a row of headings, wherever the comments are" with scenarios {
   (arguments, top, bounds) = each(
     ("--header", "time,tested,germinated\n", "8.646 11.354"),
