@@ -29,6 +29,11 @@ with few tests still gets its times. Options come in any order.
     lot B deviance 0.000 undetermined
     lot C all-germinated
 
+A lot's name is 1 to 32 ASCII letters, digits, `-`, `_`, `.` or `/`, and case matters. With or without
+`--lots`, a line that starts with `#`, after any spaces or tabs, is a comment. So a lot called `#12`
+isn't listed, and a row that starts with a spreadsheet's `#VALUE!` is dropped, both with no warning:
+they can't be told from tests that you commented out. Rename the lot, or mend the cell.
+
 A lot's own deviance shows how far its tests lie from its fitted line, but not which lot is at fault.
 A lot with a long span of times can set the shared rate, so a large deviance is a reason to check
 every lot's lines. Type `2020` for `20` in one lot, and that lot can fit well while a good one gets

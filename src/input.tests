@@ -104,6 +104,10 @@ test "any other name is malformed, whatever the numbers are" {
   }
 }
 
+test "a row that starts with # is a comment, however much it looks like a test" {
+  expect parse_as(each(Layout.all), each("#12,0,100,95", "#VALUE!,100,99")).is_empty()
+}
+
 test "a line with a name has four fields" {
   line = each("A", "A,", "A, ", "A,#", "1,2,1", "A,1,2", "A,1,2,", "A,1,2,1,", "A,B,1,2,1")
   expect parse_as(:named_lots, line) fails BadLine { problem: :malformed, number: 1 }
