@@ -1,12 +1,5 @@
 # Notes
 
-## Open question
-Should `--header` skip a first line that has the form of a data line, such as `0,100,90`? The ticket
-that added it says to skip the first line, with no exception. But if a file has no headings, or they
-start with `#` and so are a comment, that would silently drop a test, against rules 1 and 2 below.
-So such a line is read as data: it counts, or it's refused as `range` or `count`. The price is that
-headings in that very form, such as `1,2,3`, still have to be deleted by hand.
-
 ## Rules that must always hold
 1. Each seed counts once, in its own lot, and every lot is listed once. The order or splitting of my
    lines never changes the answer (P2, P4, P8).
@@ -31,7 +24,8 @@ headings in that very form, such as `1,2,3`, still have to be deleted by hand.
 
 ## Other rules that a user would notice
 - A comment may hold any bytes that R22 allows, ASCII or not.
-- With `--header` and no headings, a first data line that's `malformed` is taken for the headings.
+- With `--header` and no headings, a first data line that's `malformed` is taken for the headings,
+  unless R22 refuses it.
 - Quotes mean nothing, so a line break inside a quoted heading ends the row.
 - A number with any count of digits is `range` or `count` if it's too large, and not `malformed`.
 - `--help`, `--conf=95` and `--standard=85` are `usage` errors.

@@ -45,8 +45,9 @@ decline falls between two of them.
 `--header` takes a spreadsheet's export with its row of headings, with or without `--lots`. It skips
 the first line that isn't blank or a comment, whatever its wording, and an error's line number is
 still the one in your file. If that line has the form of a data line, such as `0,100,90`, it's read
-as data. But in a file without headings, a first test that breaks the format is skipped with no
-warning. So give `--header` only for a file that has headings.
+as data. So you must delete headings in that form yourself: with `--lots`, `Lot,2026,100,28` counts as
+a test of a lot named `Lot`. In a file without headings, a first test that breaks the format is
+skipped with no warning, so give `--header` only for a file that has headings.
 
 One byte-order mark at the very start of any line is ignored, so exports can be joined and sorted.
 A second mark, part of one, or one later in the line is ordinary bytes, which break a test's format.

@@ -173,6 +173,8 @@ test "a line in the form of data is never taken for headings" {
   expect parse_export("1,2,1") == [entry_of("")]
   expect parse_as(:named_lots, "A,1,2,1\nB,1,2,1", has_header: true)
     == [entry_of("A"), entry_of("B")]
+  expect parse_as(:named_lots, "Lot,2026,100,28", has_header: true)
+    == [Entry { lot: "Lot", record: Record { time: 2_026_000, tested: 100, germinated: 28 } }]
   expect parse_export("1,2,3\n1,2,1") fails BadLine { problem: :count, number: 1 }
   expect parse_export("20001,2,1\n1,2,1") fails BadLine { problem: :range, number: 1 }
 }
