@@ -182,7 +182,7 @@ test "a standard adds a seventh line" with scenarios {
 }
 
 test "a flat line has no time at a standard, and can't exclude its own level" with scenarios {
-  (standard, interval) = each((50, "outside -5.127 15.127"), (75, "all"))
+  (standard, interval) = each((50, "outside -5.127 15.127"), (75, "all"), (80, "all"))
   expected = """
     trend none
     intercept 0.674490 se 0.215451
@@ -193,6 +193,23 @@ test "a flat line has no time at a standard, and can't exclude its own level" wi
     standard {standard} time none interval {interval}
     """
   expect_report("--standard {standard}", "0,40,30\n10,40,30\n", expected)
+}
+
+test "times and counts at their limits, with the highest standard" with scenarios {
+  expected = """
+    trend falling
+    intercept 3.090243 se 0.009387
+    slope -0.00019659 se 0.00000047
+    deviance 0.280 df 1
+    half-life 15718.972
+    interval bounded 15695.938 15741.835
+    standard 99 time 3885.665 interval bounded 3809.858 3960.771
+    """
+  expect_report(
+    "--standard 99",
+    "0.001,1000000,999000\n10000,1,1\n20000.000,\t1000000\t,200000",
+    expected,
+  )
 }
 
 test "two lots share one slope" with scenarios {
@@ -237,6 +254,35 @@ test "a falling lot and a rising one have a shared fit, and large deviances" wit
   expect_report("--lots", text, expected)
 }
 
+test "a collection with no trend bounds no time" with scenarios {
+  expected = """
+    trend none
+    slope -0.01693653 se 0.01407271
+    deviance 0.030 df 1
+    lot A deviance 0.019 intercept 1.264237 se 0.137829 half-life 74.646 interval outside -104.011 30.944 standard 85 time 13.450 interval all
+    lot B deviance 0.011 intercept 0.109836 se 0.113325 half-life 6.485 interval all standard 85 time -54.710 interval outside -17.166 99.472
+    """
+  expect_report(
+    "--lots --standard 85",
+    "A,0,100,90\nA,10,100,86\nB,0,100,54\nB,10,100,48\n",
+    expected,
+  )
+}
+
+test "a rising collection, with the longest name and the lowest standard" with scenarios {
+  text = "Triticum_aestivum/PI-178383.2026,0,100,12\n\tb\t,0,50,20\n"
+    + "Triticum_aestivum/PI-178383.2026,10,100,55\nb,10,50,41\nc,0,50,0\nc,300,50,50\n"
+  expected = """
+    trend rising
+    slope 0.12535768 se 0.01641022
+    deviance 0.148 df 2
+    lot Triticum_aestivum/PI-178383.2026 deviance 0.053 intercept -1.145641 se 0.141833 half-life 9.139 interval bounded 7.085 11.947 standard 1 time -9.419 interval bounded -17.743 -5.101
+    lot b deviance 0.096 intercept -0.289525 se 0.153357 half-life 2.310 interval bounded -1.009 5.138 standard 1 time -16.248 interval bounded -27.213 -10.534
+    lot c deviance 0.000 undetermined
+    """
+  expect_report("--conf 99 --lots --standard 1", text, expected)
+}
+
 test "a lot whose decline falls between two distant tests is undetermined" with scenarios {
   text = "A,0,100,90\nA,10,100,50\nA,20,100,10\nB,0,50,50\nB,200,50,0\n"
   expected = """
@@ -276,6 +322,21 @@ test "--header skips a row of headings, wherever the comments are" with scenario
     interval bounded {bounds}
     """
   expect_report(arguments, "{top}0,100,90\n10,100,50\n20,100,10\n", expected)
+}
+
+test "headings in the form of data count as a test" with scenarios {
+  expected = """
+    trend falling
+    slope -0.12815516 se 0.01208741
+    deviance 0.000 df 1
+    lot A deviance 0.000 intercept 1.281552 se 0.148930 half-life 10.000 interval bounded 8.646 11.354
+    lot Lot deviance 0.000 intercept 2.749193 se 0.341406 half-life 21.452 interval bounded 19.040 23.542
+    """
+  expect_report(
+    "--lots --header",
+    "Lot,26,100,28\nA,0,100,90\nA,10,100,50\nA,20,100,10\n",
+    expected,
+  )
 }
 
 test "a spreadsheet's export of a collection" with scenarios {
@@ -349,11 +410,18 @@ test "each failure has its word and its exit code" with scenarios {
     ("", "0,10,9\n10,10\n20,10,11\n", 3, "malformed line 2"),
     ("", "0,10,11\n10,10,5\n", 3, "count line 1"),
     ("", "0,10,9\n20000.001,10,5\n", 3, "range line 2"),
+    ("", "0,100,90\n10,99999999999999999999999,999999999999999999999999\n", 3, "range line 2"),
     ("--conf 80", "", 2, "usage"),
     ("", "", 3, "empty"),
     ("--lots", "A,0,10,10\nA,10,10,5\nB,20,10,6\nB,30,10,0\n", 4, "separated"),
     ("--lots", "A,0,100,90\nB,10,100,50\nC,20,100,10\nA,0.0,50,44\n", 4, "times"),
     ("--lots", "A,0,100,90\n\nPI 7,10,100,101\n", 3, "malformed line 3"),
+    (
+      "--lots",
+      "Triticum_aestivum/PI-178383.2026,0,100,90\nTriticum_aestivum/PI-178383.2026x,10,100,50\n",
+      3,
+      "malformed line 2",
+    ),
     ("--lots", "0,100,90\n10,100,50\n", 3, "malformed line 1"),
     ("", "A,0,100,90\nA,10,100,50\n", 3, "malformed line 1"),
     ("--lots", "# nothing yet\n", 3, "empty"),
@@ -390,6 +458,7 @@ test "any other command line is a usage error" with scenarios {
     "--conf=95",
     "--conf 95 x",
     "--conf 95 --conf 95",
+    "--standard 05",
     "95",
     "--help",
     "--",
