@@ -2,7 +2,7 @@
 // the parser in input.stet, so that one slip can't change both.
 part proofs/grammar
 
-import ./input { BadLine, Layout, Problem }
+import ./input { BadLine, Format, Layout, Problem }
 import ./records { Entry, Record }
 
 // The numbers that a data line spells, however large they are. The time is in thousandths.
@@ -23,8 +23,8 @@ pub spec fn row_of(entry: Entry) -> Row {
 pub spec data Refusal { problem: Problem, number: Int }
 
 // The data lines of a whole input, in order.
-pub spec fn data_in(text: [u8], layout: Layout, has_header: Bool) -> [Row] fails Refusal {
-  data_in_lines(lines_in(text), layout, has_header)
+pub spec fn data_in(text: [u8], format: Format) -> [Row] fails Refusal {
+  data_in_lines(lines_in(text), format)
 }
 
 // `line_list` ends a line at LF or CRLF, and lets the last line end be missing.
@@ -36,12 +36,17 @@ pub spec fn bom() -> [u8] { [0xef, 0xbb, 0xbf] }
 // R21: one mark at the very start of a line is ignored.
 pub spec fn without_bom(line: [u8]) -> [u8] { line.strip_prefix(bom()) else line }
 
-pub spec fn data_in_lines(lines: [[u8]], layout: Layout, has_header: Bool) -> [Row] fails Refusal {
+pub spec fn data_in_lines(lines: [[u8]], format: Format) -> [Row] fails Refusal {
   line = lines.last() else return []
   above = lines[..lines.size - 1]
-  earlier = data_in_lines(above, layout, has_header)
-  if has_header and are_skipped(above) and can_be_headings(line, layout) { return earlier }
-  with_line(earlier, line, layout) catch problem { fail Refusal { problem, number: lines.size } }
+  earlier = data_in_lines(above, format)
+  if format.has_header and are_skipped(above) and can_be_headings(line, format.layout) {
+    return earlier
+  }
+
+  with_line(earlier, line, format.layout) catch problem {
+    fail Refusal { problem, number: lines.size }
+  }
 }
 
 // A blank line or a comment. By R22, neither holds a carriage return, and nor do headings.
@@ -69,12 +74,12 @@ pub spec fn with_line(earlier: [Row], line: [u8], layout: Layout) -> [Row] fails
 }
 
 // Whether the parser's answer for a text is the spec's.
-pub spec fn is_read_as(text: [u8], layout: Layout, has_header: Bool, entries: [Entry]) -> Bool {
-  data_in(text, layout, has_header) returns rows and rows == entries.map(entry => row_of(entry))
+pub spec fn is_read_as(text: [u8], format: Format, entries: [Entry]) -> Bool {
+  data_in(text, format) returns rows and rows == entries.map(entry => row_of(entry))
 }
 
-pub spec fn is_refused_as(text: [u8], layout: Layout, has_header: Bool, bad: BadLine) -> Bool {
-  data_in(text, layout, has_header) fails refusal
+pub spec fn is_refused_as(text: [u8], format: Format, bad: BadLine) -> Bool {
+  data_in(text, format) fails refusal
     and refusal.problem == bad.problem
     and refusal.number == bad.number
 }

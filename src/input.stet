@@ -8,6 +8,9 @@ import ./records { Entry, max_records }
 // Whether each data line starts with its lot's name.
 pub type Layout = one_lot | named_lots
 
+// How the input is written. With `has_header`, it may begin with a row of headings (R20).
+pub data Format { layout: Layout = :one_lot, has_header: Bool = false }
+
 // The cases are named as the spec's error words.
 pub type Problem = toomany | malformed | range | count
 pub data BadLine { problem: Problem, number: Int }
@@ -27,8 +30,7 @@ table next_bom_stage(stage: BomStage, byte: u8) -> BomStage {
 // Takes the input in pieces of any size, and keeps none of its text, since a line may be of any
 // length.
 pub type Parser {
-  pub readonly layout: Layout,
-  pub readonly has_header: Bool,
+  pub readonly format: Format,
   is_header_due: Bool,  // The next line that isn't blank or a comment may be the row of headings.
   entries: Entries = [],
   line: Line,
@@ -53,21 +55,21 @@ pub spec fn Parser.text(self) -> [u8] { @ended + @partial_line }
 // the type, since a parser that has failed needn't keep it, and mustn't be fed again.
 pub spec fn Parser.is_consistent(self) -> Bool {
   grammar.is_whole_lines(@ended)
-    and @line.layout == @layout
+    and @line.layout == @format.layout
     and not @partial_line.has('\n')
     and @bom_stage == bom_stage_of(@partial_line)
     and @kept() == grammar.without_bom(@partial_line)
     and (@has_held_cr or @line.text.last() != '\r')
     and @lines_read == grammar.lines_in(@ended).size
-    and @is_header_due == (@has_header and grammar.are_skipped(grammar.lines_in(@ended)))
-    and grammar.is_read_as(@ended, @layout, @has_header, @entries)
+    and @is_header_due == (@format.has_header and grammar.are_skipped(grammar.lines_in(@ended)))
+    and grammar.is_read_as(@ended, @format, @entries)
 }
 
-pub fn Parser.new(layout: Layout, has_header: Bool = false) -> Parser {
+pub fn Parser.new(format: Format) -> Parser {
   claim result.is_consistent() and result.text() == []
-  claim result.layout == layout and result.has_header == has_header
+  claim result.format == format
 
-  Parser { layout, has_header, is_header_due: has_header, line: Line.new(layout) }
+  Parser { format, is_header_due: format.has_header, line: Line.new(format.layout) }
 }
 
 pub fn Parser.feed(edit self, chunk: [u8]) {
@@ -77,25 +79,22 @@ pub fn Parser.feed(edit self, chunk: [u8]) {
   claim if succeeds { @is_consistent() and @text() == (old self).text() + chunk }
   claim if fails bad {
     every more: [u8] {
-      grammar.is_refused_as((old self).text() + chunk + more, @layout, @has_header, bad)
+      grammar.is_refused_as((old self).text() + chunk + more, @format, bad)
     }
   }
 
-  claim @layout == old @layout and @has_header == old @has_header
+  claim @format == old @format
 
   spec before = @text()
   for done, byte in chunk {
     invariant @is_consistent() and @text() == before + chunk[..done]
 
     @add(byte) catch bad {
-      prove every more: [u8] {
-        grammar.is_refused_as(before + chunk + more, @layout, @has_header, bad)
-      } by {
+      prove every more: [u8] { grammar.is_refused_as(before + chunk + more, @format, bad) } by {
         first_bad_line_decides(
           before + chunk[..done] + [byte],
           chunk[done + 1..] + more,
-          @layout,
-          @has_header,
+          @format,
           bad,
         )
       }
@@ -110,7 +109,7 @@ fn Parser.add(edit self, byte: u8) {
 
   claim if succeeds { @is_consistent() and @text() == (old self).text() + [byte] }
   claim if fails bad {
-    byte == '\n' and grammar.is_refused_as((old self).text() + [byte], @layout, @has_header, bad)
+    byte == '\n' and grammar.is_refused_as((old self).text() + [byte], @format, bad)
   }
 
   if byte == '\n' {
@@ -140,20 +139,16 @@ fn Parser.continue_line(edit self, byte: u8) {
 
   // Part of a byte-order mark is ordinary bytes, so the line only starts again after a whole one.
   @bom_stage = next_bom_stage(@bom_stage, byte)
-  if @bom_stage is :whole { @line = Line.new(@layout) }
+  if @bom_stage is :whole { @line = Line.new(@format.layout) }
 }
 
 // Reads the last line, if it had no line end, and returns all the entries.
 pub fn Parser.finish(take self) -> Entries {
   proved require @is_consistent()
 
-  claim if succeeds {
-    grammar.is_read_as((old self).text(), old @layout, old @has_header, result)
-  }
+  claim if succeeds { grammar.is_read_as((old self).text(), old @format, result) }
 
-  claim if fails bad {
-    grammar.is_refused_as((old self).text(), old @layout, old @has_header, bad)
-  }
+  claim if fails bad { grammar.is_refused_as((old self).text(), old @format, bad) }
 
   if @has_held_cr { @line.add('\r') }
   @end_line()

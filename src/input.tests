@@ -1,13 +1,17 @@
 import tasks
 import ./records { Record }
 
-fn parse_as(layout: Layout, text: [u8], has_header: Bool = false) -> List<Entry> {
-  var parser = Parser.new(layout, has_header)
+const with_lots = Format { layout: :named_lots }
+const with_header = Format { has_header: true }
+const with_lots_and_header = Format { layout: :named_lots, has_header: true }
+
+fn parse_as(format: Format, text: [u8]) -> List<Entry> {
+  var parser = Parser.new(format)
   parser.feed(text)
   parser.finish()
 }
 
-fn parse(text: [u8]) -> List<Record> { parse_as(:one_lot, text).map(entry => entry.record) }
+fn parse(text: [u8]) -> List<Record> { parse_as(Format {}, text).map(entry => entry.record) }
 
 const huge = "99999999999999999999999999"
 
@@ -92,37 +96,38 @@ fn entry_of(lot: Str) -> Entry {
 
 test "a lot's name is kept as it's written, without the blanks around it" {
   name = each("A", "007", "1.0", "PI-7", "W/2_b.1", "azAZ09", "x".repeat(32))
-  expect parse_as(:named_lots, "# lots\n \n \t{name}\t , 1,2,1\r\n{name},1,2,1")
+  expect parse_as(with_lots, "# lots\n \n \t{name}\t , 1,2,1\r\n{name},1,2,1")
     == [entry_of(name), entry_of(name)]
 }
 
 test "any other name is malformed, whatever the numbers are" {
   name = each("", " ", "PI 7", "a\tb", "a#", "a+", "a:", "@", "[", "`", "é", "a\r", "x".repeat(33))
-  expect parse_as(:named_lots, "{name},{each("1,2,1", "1,0,0", "1,2,3")}") fails BadLine {
+  expect parse_as(with_lots, "{name},{each("1,2,1", "1,0,0", "1,2,3")}") fails BadLine {
     problem: :malformed,
     number: 1,
   }
 }
 
 test "a row that starts with # is a comment, however much it looks like a test" {
-  expect parse_as(each(Layout.all), each("#12,0,100,95", "#VALUE!,100,99")).is_empty()
+  format = Format { layout: each(Layout.all) }
+  expect parse_as(format, each("#12,0,100,95", "#VALUE!,100,99")).is_empty()
 }
 
 test "a line with a name has four fields" {
   line = each("A", "A,", "A, ", "A,#", "1,2,1", "A,1,2", "A,1,2,", "A,1,2,1,", "A,B,1,2,1")
-  expect parse_as(:named_lots, line) fails BadLine { problem: :malformed, number: 1 }
+  expect parse_as(with_lots, line) fails BadLine { problem: :malformed, number: 1 }
 }
 
 test "the limits hold with names too, and count all lots together" {
-  expect parse_as(:named_lots, "A,20001,2,1") fails BadLine { problem: :range, number: 1 }
-  expect parse_as(:named_lots, "A,1,2,3") fails BadLine { problem: :count, number: 1 }
+  expect parse_as(with_lots, "A,20001,2,1") fails BadLine { problem: :range, number: 1 }
+  expect parse_as(with_lots, "A,1,2,3") fails BadLine { problem: :count, number: 1 }
   expect parse_as(
-    :named_lots,
+    with_lots,
     "A,1,2,1\nB,1,2,1\n".repeat(5000) + each("C,1,2,1", "!"),
   ) fails BadLine { problem: :toomany, number: 10_001 }
 }
 
-fn parse_export(text: [u8]) -> List<Entry> { parse_as(:one_lot, text, has_header: true) }
+fn parse_export(text: [u8]) -> List<Entry> { parse_as(with_header, text) }
 
 test "the row of headings is skipped, whatever its wording" {
   above = each("", "\n \t\r\n# cold room\n")
@@ -141,7 +146,7 @@ test "the row of headings is skipped, whatever its wording" {
   )
   top = above + headings + each("\n", "\r\n")
   expect parse_export("{top}1,2,1") == [entry_of("")]
-  expect parse_as(:named_lots, "{top}A,1,2,1", has_header: true) == [entry_of("A")]
+  expect parse_as(with_lots_and_header, "{top}A,1,2,1") == [entry_of("A")]
   expect parse_export(top).is_empty() and parse_export(above + headings).is_empty()
 }
 
@@ -150,7 +155,7 @@ test "headings may hold any bytes but CR and LF, however the input is cut up" (
   extra_bytes: u8,
 ) {
   text = concat(["\u{feff}t", bytes.filter(byte => byte is not '\r' | '\n'), "\r\n1,2,1"])
-  var parser = Parser.new(:one_lot, has_header: true)
+  var parser = Parser.new(with_header)
   for chunk in text.chunks(1 + Int(extra_bytes)) { parser.feed(chunk) }
   expect parser.finish() == [entry_of("")]
 }
@@ -171,9 +176,8 @@ test "the row of headings counts as a line, but not as a data line" {
 
 test "a line in the form of data is never taken for headings" {
   expect parse_export("1,2,1") == [entry_of("")]
-  expect parse_as(:named_lots, "A,1,2,1\nB,1,2,1", has_header: true)
-    == [entry_of("A"), entry_of("B")]
-  expect parse_as(:named_lots, "Lot,2026,100,28", has_header: true)
+  expect parse_as(with_lots_and_header, "A,1,2,1\nB,1,2,1") == [entry_of("A"), entry_of("B")]
+  expect parse_as(with_lots_and_header, "Lot,2026,100,28")
     == [Entry { lot: "Lot", record: Record { time: 2_026_000, tested: 100, germinated: 28 } }]
   expect parse_export("1,2,3\n1,2,1") fails BadLine { problem: :count, number: 1 }
   expect parse_export("20001,2,1\n1,2,1") fails BadLine { problem: :range, number: 1 }
@@ -182,7 +186,7 @@ test "a line in the form of data is never taken for headings" {
 test "a byte-order mark at the start of any line is ignored, however the input is cut up" {
   lines = ["# lots", "", " \r", "lot,t,n,y", "A,1,2,1\r", " B,1,2,1", ""]
   text = lines.map(line => "\u{feff}{line}").join("\n")
-  var parser = Parser.new(:named_lots, has_header: true)
+  var parser = Parser.new(with_lots_and_header)
   for chunk in text.bytes.chunks(each(1..=4)) { parser.feed(chunk) }
   expect parser.finish() == [entry_of("A"), entry_of("B")]
 }
@@ -199,10 +203,8 @@ test "a line with a stray carriage return is malformed, whatever else it is" {
   line = each("", " \t", "# note", "\u{feff}#", "t,n,y", "1,2,1", "A,1,2,3").bytes
   at = each(0..=line.size)
   text = concat(["\r\n", line[..at], "\r", line[at..], each("", "\r\n")])
-  expect parse_as(each(Layout.all), text, each(false, true)) fails BadLine {
-    problem: :malformed,
-    number: 2,
-  }
+  format = Format { layout: each(Layout.all), has_header: each(false, true) }
+  expect parse_as(format, text) fails BadLine { problem: :malformed, number: 2 }
 }
 
 test "a comment with a stray carriage return can be data line 10001" {
@@ -220,7 +222,7 @@ test "records read back as written, however the input is cut up" (
   })
 
   text = lines.join(if has_cr { "\r\n" } else { "\n" })
-  var parser = Parser.new(:one_lot)
+  var parser = Parser.new(Format {})
   for chunk in text.bytes.chunks(1 + Int(extra_bytes)) { parser.feed(chunk) }
   expect parser.finish() == written.map(record => Entry { lot: "", record })
 }
@@ -232,16 +234,10 @@ test "damaged input is read or refused, and never panics" (position: u8, byte: u
 }
 
 // Reads `before`, 256 KB of `filler` and `after`, with only 64 KB of memory.
-fn parse_stretched(
-  layout: Layout,
-  before: [u8],
-  filler: u8,
-  after: [u8],
-  has_header: Bool = false,
-) -> List<Entry> {
+fn parse_stretched(format: Format, before: [u8], filler: u8, after: [u8]) -> List<Entry> {
   tasks.isolated(limits: tasks.Limits { memory: 64 << 10 }, () => {
     chunk = List.filled(4096, filler)
-    var parser = Parser.new(layout, has_header)
+    var parser = Parser.new(format)
     parser.feed(before)
     for _ in 0..64 { parser.feed(chunk) }
     parser.feed(after)
@@ -250,29 +246,29 @@ fn parse_stretched(
 }
 
 test "a comment may be larger than memory" {
-  expect parse_stretched(:one_lot, "#", 'x', "\n1,2,1") == [entry_of("")]
+  expect parse_stretched(Format {}, "#", 'x', "\n1,2,1") == [entry_of("")]
 }
 
 test "a row of headings may be larger than memory" {
   filler: u8 = each('x', ',', '9', 0xff)
-  expect parse_stretched(:one_lot, "", filler, "\n1,2,1", has_header: true) == [entry_of("")]
+  expect parse_stretched(with_header, "", filler, "\n1,2,1") == [entry_of("")]
 }
 
 test "skipped lines take no memory" {
-  expect parse_stretched(:one_lot, "", '\n', "1,2,1") == [entry_of("")]
+  expect parse_stretched(Format {}, "", '\n', "1,2,1") == [entry_of("")]
 }
 
 // Past 32 bytes, the length of a run makes no difference to what the spec makes of a line.
 test "a run of any byte, anywhere in a line, may be larger than memory" {
-  layout = each(Layout.all)
-  line = if layout is :one_lot { " 1.5 ,20, 3\r\n".bytes } else { " A1 ,1,2,1\n".bytes }
+  format = Format { layout: each(Layout.all) }
+  line = if format.layout is :one_lot { " 1.5 ,20, 3\r\n".bytes } else { " A1 ,1,2,1\n".bytes }
   at = each(0..=line.size)
   filler: u8 = each(' ', '\t', '0', '9', '.', ',', '#', '\r', 'x')
   (before, after) = (line[..at], line[at..])
-  expected = parse_as(layout, concat([before, List.filled(40, filler), after])) catch bad {
-    expect parse_stretched(layout, before, filler, after) fails BadLine(found) and found == bad
+  expected = parse_as(format, concat([before, List.filled(40, filler), after])) catch bad {
+    expect parse_stretched(format, before, filler, after) fails BadLine(found) and found == bad
     return
   }
 
-  expect parse_stretched(layout, before, filler, after) == expected
+  expect parse_stretched(format, before, filler, after) == expected
 }

@@ -25,24 +25,23 @@ spec fn text_read() -> [u8] {
 spec fn has_input_ended() -> Bool { last io.read_stdin_chunk returned none }
 
 // Stops reading at the first bad line.
-fn read_records(layout: input.Layout, has_header: Bool) -> input.Entries {
+fn read_records(format: input.Format) -> input.Entries {
   claim if succeeds {
-    has_input_ended() and grammar.is_read_as(text_read(), layout, has_header, result)
+    has_input_ended() and grammar.is_read_as(text_read(), format, result)
   }
 
-  claim if fails input.BadLine(bad) { grammar.is_refused_as(text_read(), layout, has_header, bad) }
+  claim if fails input.BadLine(bad) { grammar.is_refused_as(text_read(), format, bad) }
   claim if fails input.BadLine(bad) {
-    has_input_ended() or every unread: [u8] {
-      grammar.is_refused_as(text_read() + unread, layout, has_header, bad)
-    }
+    has_input_ended()
+      or every unread: [u8] { grammar.is_refused_as(text_read() + unread, format, bad) }
   }
 
   claim (fails io.Error(_)) == (io.read_stdin_chunk failed _)
 
-  var parser = input.Parser.new(layout, has_header)
+  var parser = input.Parser.new(format)
   while io.read_stdin_chunk() is some(chunk) {
     invariant parser.is_consistent() and parser.text() == text_read()
-    invariant parser.layout == layout and parser.has_header == has_header
+    invariant parser.format == format
 
     parser.feed(chunk)
   }
@@ -76,7 +75,7 @@ spec fn has_overlap(entries: [records.Entry], layout: input.Layout) -> Bool {
 }
 
 fn report_on(entries: input.Entries, asked: options.Options) -> Text {
-  match asked.layout {
+  match asked.format.layout {
     :one_lot => report.render(probit.fit_lines(entries.map(entry => entry.record)), asked)
     :named_lots => report.render_lots(joint.fit_entries(entries), asked)
   }
@@ -90,10 +89,8 @@ fn run() {
 
   // Input is read once, unless the arguments are wrong.
   claim (fails Failure { exit_code: 2, message: "usage" }) == (options.parse returned none)
-  claim before read_records(layout, has_header) {
-    (any options.parse returned parsed {
-      parsed?.layout == layout and parsed?.has_header == has_header
-    }) and read_records never called
+  claim before read_records(format) {
+    (any options.parse returned parsed { parsed?.format == format }) and read_records never called
   }
 
   claim options.parse returned none or read_records called
@@ -108,17 +105,17 @@ fn run() {
     }
   }
 
-  claim every read_records(layout, _) returned entries {
+  claim every read_records(format) returned entries {
     (fails Failure { exit_code: 3, message: "empty" }) == entries.is_empty()
       and (fails Failure { exit_code: 4, message: "times" })
-        == (not entries.is_empty() and not has_two_times(entries, layout))
+        == (not entries.is_empty() and not has_two_times(entries, format.layout))
       and (fails Failure { exit_code: 4, message: "separated" })
-        == (has_two_times(entries, layout) and not has_overlap(entries, layout))
+        == (has_two_times(entries, format.layout) and not has_overlap(entries, format.layout))
   }
 
   // With a finite fit, all that's left to go wrong is the search or the output.
-  claim every read_records(layout, _) returned entries {
-    not has_overlap(entries, layout)
+  claim every read_records(format) returned entries {
+    not has_overlap(entries, format.layout)
       or succeeds
       or (fails Failure { exit_code: 4, message: "nonconvergence" })
       or (fails Failure { exit_code: 1, .. })
@@ -131,13 +128,13 @@ fn run() {
 
   // All that's printed is one report, on those lines and with the options that were asked for.
   claim before probit.fit_lines(fitted) {
-    any read_records(layout, _) returned entries {
-      layout is :one_lot and fitted == entries.map(entry => entry.record)
+    any read_records(format) returned entries {
+      format.layout is :one_lot and fitted == entries.map(entry => entry.record)
     }
   }
 
   claim before joint.fit_entries(fitted) {
-    any read_records(layout, _) returned entries { layout is :named_lots and fitted == entries }
+    any read_records(format) returned entries { format.layout is :named_lots and fitted == entries }
   }
 
   claim before report.render(fit, asked) {
@@ -164,7 +161,7 @@ fn run() {
   asked = options.parse(Env.args().map(argument => "{argument}"))
     else fail Failure { exit_code: 2, message: "usage" }
 
-  entries = read_records(asked.layout, asked.has_header) catch e {
+  entries = read_records(asked.format) catch e {
     match e {
       input.BadLine(bad) => fail Failure {
         exit_code: 3,

@@ -2,6 +2,7 @@
 import random
 import server/scenarios { CommandResult, run_command, start_command }
 import ./fieller { Confidence, Standard }
+import ./input { Format, Layout }
 import ./options { Options }
 import ./records { Entry }
 
@@ -511,11 +512,11 @@ fn entries_of(lines: Collection) -> List<Entry> {
 // The report for these data lines, or the word for why they have no fit. Without `--lots`, the
 // names are left out. With `--header`, a row of headings comes first.
 fn outcome_of(entries: [Entry], asked: Options) -> Text {
-  var parser = input.Parser.new(asked.layout, asked.has_header)
-  if asked.has_header { parser.feed("Years at 5 °C,Seeds sown,Germinated\n") }
+  var parser = input.Parser.new(asked.format)
+  if asked.format.has_header { parser.feed("Years at 5 °C,Seeds sown,Germinated\n") }
   for entry in entries {
     line = entry.record
-    if asked.layout is :named_lots { parser.feed("{entry.lot},") }
+    if asked.format.layout is :named_lots { parser.feed("{entry.lot},") }
     parser.feed(
       "{line.time / 1000}.{(line.time % 1000).zero_pad(3)},{line.tested},{line.germinated}\n"
     )
@@ -554,7 +555,7 @@ test "P4 and P8: shuffling and splitting lines leaves the output unchanged" (
   }
 
   rng.shuffle(edit pieces)
-  either = Options { ..asked, layout: each(input.Layout.all) }
+  either = Options { ..asked, format: Format { ..asked.format, layout: each(Layout.all) } }
   expect outcome_of(pieces, either) == outcome_of(entries, either)
 }
 
@@ -569,7 +570,7 @@ test "P5: swapping germinated with failed negates the line and keeps the rest" (
     Entry { ..entry, record: records.check(line.time, line.tested, line.tested - line.germinated) }
   })
 
-  asked = Options { confidence, layout: each(input.Layout.all) }
+  asked = Options { confidence, format: Format { layout: each(Layout.all) } }
   original = outcome_of(entries, asked)
   mirrored = outcome_of(swapped, asked)
   before = original.words().list()
@@ -620,7 +621,7 @@ test "P6: all bounds need a trend, and hold their time" (
   confidence: Confidence,
   standard: Standard,
 ) {
-  asked = Options { confidence, standard, layout: each(input.Layout.all) }
+  asked = Options { confidence, standard, format: Format { layout: each(Layout.all) } }
   expect_supported_bounds(outcome_of(entries_of(lines), asked))
 }
 
@@ -638,11 +639,19 @@ test "P7: a lot by itself prints the same numbers with --lots as without" (
     else => alone
   }
 
-  expect outcome(records_of(lot), Options { confidence, standard, layout: :named_lots }) == expected
+  expect outcome(records_of(lot), Options {
+    confidence,
+    standard,
+    format: Format { layout: :named_lots },
+  }) == expected
 }
 
 test "P8: every lot has one line, in order of name" (lines: Collection, asked: Options) {
-  printed = outcome_of(entries_of(lines), Options { ..asked, layout: :named_lots })
+  printed = outcome_of(entries_of(lines), Options {
+    ..asked,
+    format: Format { ..asked.format, layout: :named_lots },
+  })
+
   if printed is "times" | "separated" { return }
 
   expected =
@@ -657,6 +666,12 @@ test "P9: an export gets the same report as its data lines alone" (
   asked: Options,
 ) {
   entries = entries_of(lines)
-  expect outcome_of(entries, Options { ..asked, has_header: true })
-    == outcome_of(entries, Options { ..asked, has_header: false })
+  expect outcome_of(entries, Options {
+    ..asked,
+    format: Format { ..asked.format, has_header: true },
+  })
+    == outcome_of(entries, Options {
+      ..asked,
+      format: Format { ..asked.format, has_header: false },
+    })
 }

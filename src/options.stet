@@ -1,12 +1,11 @@
 // The command line.
 import ./fieller { Confidence, Standard }
-import ./input { Layout }
+import ./input { Format }
 
 pub data Options {
   confidence: Confidence = :ninety_five,
   standard: Standard? = none,
-  layout: Layout = :one_lot,
-  has_header: Bool = false,
+  format: Format = Format {},
 }
 
 // Returns none for a usage error.
@@ -36,11 +35,11 @@ pub fn parse(arguments: [Text]) -> Options? {
         at += 2
       }
       ["--lots", ..] => {
-        options.layout = :named_lots
+        options.format.layout = :named_lots
         at += 1
       }
       ["--header", ..] => {
-        options.has_header = true
+        options.format.has_header = true
         at += 1
       }
       else => return none
@@ -85,8 +84,8 @@ spec fn is_allowed(arguments: [Text], at: Int) -> Bool {
 spec fn is_named_by(options: Options, arguments: [Text]) -> Bool {
   (arguments.has("--conf") or options.confidence == :ninety_five)
     and (arguments.has("--standard") or options.standard is none)
-    and arguments.has("--lots") == (options.layout is :named_lots)
-    and arguments.has("--header") == options.has_header
+    and arguments.has("--lots") == (options.format.layout is :named_lots)
+    and arguments.has("--header") == options.format.has_header
     and every at in 1..arguments.size { is_setting(options, arguments[at - 1], arguments[at]) }
 }
 

@@ -1,7 +1,8 @@
 fn parse_line(line: Str) -> Options? { parse(line.words().map(word => "{word}")) }
 
 test "options come in any order" {
-  expect parse_line("") == Options { confidence: :ninety_five, standard: none, layout: :one_lot }
+  expect parse_line("")
+    == Options { confidence: :ninety_five, standard: none, format: Format { layout: :one_lot } }
   expect parse_line(each("--conf 90 --standard 85", "--standard 85 --conf 90"))
     == Options { confidence: :ninety, standard: 85 }
 
@@ -10,14 +11,16 @@ test "options come in any order" {
     "--standard 5 --lots --conf 90",
     "--conf 90 --standard 5 --lots",
   )
-  expect parse_line(line) == Options { confidence: :ninety, standard: 5, layout: :named_lots }
+  expect parse_line(line)
+    == Options { confidence: :ninety, standard: 5, format: Format { layout: :named_lots } }
 }
 
 test "--header takes no value, and comes anywhere" {
-  expect parse_line("--header") == Options { has_header: true }
+  expect parse_line("--header") == Options { format: Format { has_header: true } }
 
   line = each("--header --lots --conf 90", "--lots --header --conf 90", "--conf 90 --lots --header")
-  expect parse_line(line) == Options { confidence: :ninety, layout: :named_lots, has_header: true }
+  expect parse_line(line)
+    == Options { confidence: :ninety, format: Format { layout: :named_lots, has_header: true } }
 }
 
 test "a standard is 1 to 99, and may equal the confidence" {

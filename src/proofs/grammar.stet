@@ -8,8 +8,8 @@ pub proof fn header_is_like_deleting(above: [[u8]], headings: [u8], below: [[u8]
   require are_skipped(above), can_be_headings(headings, layout)
   decreases below.size
 
-  spec export = data_in_lines(above + [headings] + below, layout, true)
-  spec deleted = data_in_lines(above + below, layout, false)
+  spec export = data_in_lines(above + [headings] + below, Format { layout, has_header: true })
+  spec deleted = data_in_lines(above + below, Format { layout, has_header: false })
   claim if deleted succeeds { export succeeds and export == deleted }
   claim if deleted fails refusal {
     export fails moved and moved.problem == refusal.problem and moved.number == refusal.number + 1
@@ -18,18 +18,16 @@ pub proof fn header_is_like_deleting(above: [[u8]], headings: [u8], below: [[u8]
   if below.size > 0 {
     header_is_like_deleting(above, headings, below[..below.size - 1], layout)
   } else {
-    skipped_lines_are_no_data(above, layout, true)
+    skipped_lines_are_no_data(above, Format { layout, has_header: true })
   }
 }
 
-proof fn skipped_lines_are_no_data(lines: [[u8]], layout: Layout, has_header: Bool) {
+proof fn skipped_lines_are_no_data(lines: [[u8]], format: Format) {
   require are_skipped(lines)
   decreases lines.size
-  claim data_in_lines(lines, layout, has_header) returns rows and rows == []
+  claim data_in_lines(lines, format) returns rows and rows == []
 
-  if lines.size > 0 {
-    skipped_lines_are_no_data(lines[..lines.size - 1], layout, has_header)
-  }
+  if lines.size > 0 { skipped_lines_are_no_data(lines[..lines.size - 1], format) }
 }
 
 // Giving `--header` for a file that has no headings loses no seed, and hides no line that can't be
@@ -37,8 +35,8 @@ proof fn skipped_lines_are_no_data(lines: [[u8]], layout: Layout, has_header: Bo
 pub proof fn header_loses_no_data(lines: [[u8]], layout: Layout) {
   decreases lines.size
 
-  spec plain = data_in_lines(lines, layout, false)
-  spec headed = data_in_lines(lines, layout, true)
+  spec plain = data_in_lines(lines, Format { layout, has_header: false })
+  spec headed = data_in_lines(lines, Format { layout, has_header: true })
   claim if plain succeeds { headed succeeds and headed == plain }
   claim if plain fails refusal {
     refusal.problem is :malformed
@@ -49,18 +47,18 @@ pub proof fn header_loses_no_data(lines: [[u8]], layout: Layout) {
     spec above = lines[..lines.size - 1]
     header_loses_no_data(above, layout)
     if are_skipped(above) and can_be_headings(line, layout) {
-      skipped_lines_are_no_data(above, layout, false)
+      skipped_lines_are_no_data(above, Format { layout, has_header: false })
     }
   }
 }
 
 // P11: putting a byte-order mark at the start of a line that has none changes neither the data nor
 // the error.
-pub proof fn bom_changes_nothing(above: [u8], rest: [u8], layout: Layout, has_header: Bool) {
+pub proof fn bom_changes_nothing(above: [u8], rest: [u8], format: Format) {
   require is_whole_lines(above), not rest.starts_with(bom())
 
-  spec plain = data_in(above + rest, layout, has_header)
-  spec marked = data_in(above + bom() + rest, layout, has_header)
+  spec plain = data_in(above + rest, format)
+  spec marked = data_in(above + bom() + rest, format)
   claim if plain succeeds { marked succeeds and marked == plain }
   claim if plain fails refusal { marked fails refusal }
 
@@ -87,12 +85,12 @@ proof fn lines_after_bom(text: [u8]) {
 
 // P12: an input with a carriage return that isn't just before a line feed is refused, so no test
 // can be lost behind one.
-pub proof fn stray_cr_is_refused(text: [u8], at: Int, layout: Layout, has_header: Bool) {
+pub proof fn stray_cr_is_refused(text: [u8], at: Int, format: Format) {
   require is_stray_cr(text, at)
-  claim data_in(text, layout, has_header) fails
+  claim data_in(text, format) fails
 
   stray_cr_is_in_a_line(text, at)
-  accepted_lines_have_no_cr(lines_in(text), layout, has_header)
+  accepted_lines_have_no_cr(lines_in(text), format)
 }
 
 spec fn is_stray_cr(text: [u8], at: Int) -> Bool {
@@ -108,15 +106,15 @@ proof fn stray_cr_is_in_a_line(text: [u8], at: Int) {
   if at > end { stray_cr_is_in_a_line(text[end + 1..], at - end - 1) }
 }
 
-proof fn accepted_lines_have_no_cr(lines: [[u8]], layout: Layout, has_header: Bool) {
+proof fn accepted_lines_have_no_cr(lines: [[u8]], format: Format) {
   decreases lines.size
-  claim if data_in_lines(lines, layout, has_header) succeeds {
+  claim if data_in_lines(lines, format) succeeds {
     every line in lines { not line.has('\r') }
   }
 
   if lines.last() is some(line) {
-    accepted_lines_have_no_cr(lines[..lines.size - 1], layout, has_header)
-    cr_is_malformed(line, layout)
+    accepted_lines_have_no_cr(lines[..lines.size - 1], format)
+    cr_is_malformed(line, format.layout)
   }
 }
 
