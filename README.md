@@ -62,7 +62,7 @@ The maximum is found by Newton's method, however poor the fit, so look at the de
 The proofs cover what the program reads and decides. Its floating-point numbers are only tested, and
 so is printing the report: that each lot gets one line, with the right words and numbers.
 
-**Reading** (src/input.stet, src/line.stet, src/field.stet and src/name.stet, against the spec's
+**Reading** (src/input.stet, src/line_content.stet, src/field.stet and src/name.stet, against the spec's
 grammar as src/grammar.stet states it)
 - An input is accepted exactly when the spec allows it, and each data line gets the values that it
   spells, however the input arrives in pieces. That covers line ends, skipped lines, lots' names,

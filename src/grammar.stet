@@ -122,7 +122,7 @@ spec fn digit_at(digits: [u8], at: Int) -> Int {
   if 0 <= at < digits.size { digits[at] - '0' } else { 0 }
 }
 
-// 1 to 32 ASCII letters, digits or these four marks.
+// 1 to 32 ASCII letters, digits or these four symbols.
 pub spec fn is_name(field: [u8]) -> Bool {
   1 <= field.size <= 32 and every byte in field {
     byte is 'a'..='z' | 'A'..='Z' | '0'..='9' | '-' | '_' | '.' | '/'

@@ -2,7 +2,7 @@
 part proofs/input
 
 import ./grammar
-import ./line { Line }
+import ./line_content { LineContent }
 import ./records { Entry, max_records }
 
 // Whether each data line starts with its lot's name.
@@ -33,7 +33,7 @@ pub type Parser {
   pub readonly format: Format,
   is_header_due: Bool,  // The next line that isn't blank or a comment may be the row of headings.
   entries: Entries = [],
-  line: Line,
+  line: LineContent,
   bom_stage: BomStage = :start,
   has_held_cr: Bool = false,  // The last byte was a CR, which is kept back in case an LF follows.
   lines_read: Int = 0,
@@ -69,7 +69,7 @@ pub fn Parser.new(format: Format) -> Parser {
   claim result.is_consistent() and result.text() == []
   claim result.format == format
 
-  Parser { format, is_header_due: format.has_header, line: Line.new(format.layout) }
+  Parser { format, is_header_due: format.has_header, line: LineContent.new(format.layout) }
 }
 
 pub fn Parser.feed(edit self, chunk: [u8]) {
@@ -139,7 +139,7 @@ fn Parser.continue_line(edit self, byte: u8) {
 
   // Part of a byte-order mark is ordinary bytes, so the line only starts again after a whole one.
   @bom_stage = next_bom_stage(@bom_stage, byte)
-  if @bom_stage is :whole { @line = Line.new(@format.layout) }
+  if @bom_stage is :whole { @line = LineContent.new(@format.layout) }
 }
 
 // Reads the last line, if it had no line end, and returns all the entries.
@@ -187,7 +187,7 @@ fn Parser.end_line(edit self) {
     @is_header_due = false
   }
 
-  @line = Line.new(@line.layout)
+  @line = LineContent.new(@line.layout)
 }
 
 // This takes centuries of input to reach.

@@ -1,5 +1,5 @@
-// Reads one line of input, a byte at a time, and keeps only the values of its fields.
-part proofs/line
+// Reads what a line of input says, a byte at a time, and keeps only the values of its fields.
+part proofs/line_content
 
 import ./field { Field }
 import ./grammar
@@ -10,7 +10,7 @@ import ./records { Entry, Record }
 // What the line has been so far, or else which field of a data line is being read.
 type Place = blank | comment | lot | time | tested | germinated
 
-pub type Line {
+pub type LineContent {
   pub readonly layout: Layout,
   place: Place = :blank,
   has_cr: Bool = false,  // It may look like a line end, so skipping the line could hide a test.
@@ -31,16 +31,16 @@ pub type Line {
     @germinated.text,
   )
 
-pub fn Line.new(layout: Layout) -> Line {
+pub fn LineContent.new(layout: Layout) -> LineContent {
   claim result.text == [] and result.layout == layout
 
-  Line { layout }
+  LineContent { layout }
 }
 
-pub fn Line.add(edit self, byte: u8) {
+pub fn LineContent.add(edit self, byte: u8) {
   claim @text == old @text + [byte] and @layout == old @layout
 
-  proof first_mark_decides(@text, byte)
+  proof first_nonblank_decides(@text, byte)
   if byte == '\r' { @has_cr = true }
   if @place is :blank and byte is not ' ' | '\t' {
     @place = if byte == '#' { :comment } else if @layout is :named_lots { :lot } else { :time }
@@ -58,13 +58,13 @@ pub fn Line.add(edit self, byte: u8) {
   @text = proof_only(@text + [byte])
 }
 
-pub fn Line.is_skipped(self) -> Bool {
+pub fn LineContent.is_skipped(self) -> Bool {
   claim result == grammar.is_skipped(@text)
 
   not @has_cr and @place is :blank | :comment
 }
 
-pub fn Line.can_be_headings(self) -> Bool {
+pub fn LineContent.can_be_headings(self) -> Bool {
   proved require not @is_skipped()
 
   claim result == grammar.can_be_headings(@text, @layout)
@@ -74,7 +74,7 @@ pub fn Line.can_be_headings(self) -> Bool {
   false
 }
 
-pub fn Line.entry(self) -> Entry {
+pub fn LineContent.entry(self) -> Entry {
   proved require not @is_skipped()
 
   // A line is accepted exactly when the spec allows it, with the values that it spells. Otherwise
@@ -96,7 +96,7 @@ pub fn Line.entry(self) -> Entry {
 
 // A number that's too large is refused by `check`, and so only after all the fields have passed
 // their grammar.
-fn Line.record(self) -> Record {
+fn LineContent.record(self) -> Record {
   proved require @place is not :blank | :comment
 
   spec content = grammar.trimmed(numbers_part(@text, @layout))

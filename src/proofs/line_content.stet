@@ -1,5 +1,5 @@
-// What a Line holds, in terms of the text that it has read, and how that meets the grammar.
-part of line
+// What a LineContent holds, in terms of the text that it has read, and how that meets the grammar.
+part of line_content
 
 const blanks = ascii_set(" \t")
 
@@ -37,7 +37,7 @@ spec fn is_split_into(
   }
 }
 
-proof fn first_mark_decides(text: [u8], byte: u8) {
+proof fn first_nonblank_decides(text: [u8], byte: u8) {
   claim is_blank(text + [byte]) == (is_blank(text) and byte is ' ' | '\t')
   claim is_comment(text + [byte]) == (is_comment(text) or (is_blank(text) and byte == '#'))
 }
@@ -68,7 +68,7 @@ proof fn three_parts(first: [u8], second: [u8], third: [u8]) {
 }
 
 // With too few parts, the last field is empty, and with too many it has a comma.
-proof fn fields_are_the_parts(line: Line) {
+proof fn fields_are_the_parts(line: LineContent) {
   require line.place is not :comment
 
   spec parts = grammar.trimmed(numbers_part(line.text, line.layout)).parts(',')
