@@ -2,7 +2,7 @@
 part proofs/input
 
 import ./grammar
-import ./line_content { LineContent }
+import ./input_line { InputLine, without_cr }
 import ./records { Entry, max_records }
 
 // Whether each data line starts with its lot's name.
@@ -17,49 +17,29 @@ pub data BadLine { problem: Problem, number: Int }
 
 pub type Entries = List<Entry> where it.size <= max_records
 
-// How much of a byte-order mark the line is so far. It's `past` once it's anything else, or more.
-type BomStage = start | one_byte | two_bytes | whole | past
-
-table next_bom_stage(stage: BomStage, byte: u8) -> BomStage {
-  :start     | 0xef => :one_byte
-  :one_byte  | 0xbb => :two_bytes
-  :two_bytes | 0xbf => :whole
-  _          | _    => :past
-}
-
 // Takes the input in pieces of any size, and keeps none of its text, since a line may be of any
 // length.
 pub type Parser {
   pub readonly format: Format,
   is_header_due: Bool,  // The next line that isn't blank or a comment may be the row of headings.
   entries: Entries = [],
-  line: LineContent,
-  bom_stage: BomStage = :start,
-  has_held_cr: Bool = false,  // The last byte was a CR, which is kept back in case an LF follows.
   lines_read: Int = 0,
-  ended: ProofOnly<List<u8>> = proof_only([]),         // The input up to its last line feed.
-  partial_line: ProofOnly<List<u8>> = proof_only([]),  // The input since then.
+  ended: ProofOnly<List<u8>> = proof_only([]),  // The input up to its last line feed.
+  line: InputLine,                              // The input since then.
 }
 
 spec fn Parser.rows(self) -> [grammar.Row] { @entries.map(entry => grammar.row_of(entry)) }
 
-// What's been kept of the partial line.
-spec fn Parser.kept(self) -> [u8] {
-  if @has_held_cr { @line.text + ['\r'] } else { @line.text }
-}
-
 // All that the parser has been fed.
-pub spec fn Parser.text(self) -> [u8] { @ended + @partial_line }
+pub spec fn Parser.text(self) -> [u8] { @ended + @line.text }
 
 // Whether the parser holds what the spec makes of the lines that have ended. This isn't a claim on
 // the type, since a parser that has failed needn't keep it, and mustn't be fed again.
 pub spec fn Parser.is_consistent(self) -> Bool {
   grammar.is_whole_lines(@ended)
-    and @line.layout == @format.layout
-    and not @partial_line.has('\n')
-    and @bom_stage == bom_stage_of(@partial_line)
-    and @kept() == grammar.without_bom(@partial_line)
-    and (@has_held_cr or @line.text.last() != '\r')
+    and @line.content.layout == @format.layout
+    and not @line.text.has('\n')
+    and @line.is_ready_for_lf()
     and @lines_read == grammar.lines_in(@ended).size
     and @is_header_due == (@format.has_header and grammar.are_skipped(grammar.lines_in(@ended)))
     and grammar.is_read_as(@ended, @format, @entries)
@@ -69,7 +49,7 @@ pub fn Parser.new(format: Format) -> Parser {
   claim result.is_consistent() and result.text() == []
   claim result.format == format
 
-  Parser { format, is_header_due: format.has_header, line: LineContent.new(format.layout) }
+  Parser { format, is_header_due: format.has_header, line: InputLine.new(format.layout) }
 }
 
 pub fn Parser.feed(edit self, chunk: [u8]) {
@@ -113,33 +93,13 @@ fn Parser.add(edit self, byte: u8) {
   }
 
   if byte == '\n' {
-    spec ended = @ended + @partial_line + ['\n']
-    proof one_more_line(@ended, @partial_line)
+    spec ended = @ended + @line.text + ['\n']
+    proof one_more_line(@ended, @line.text)
     @end_line()
     @ended = proof_only(ended)
-    @partial_line = proof_only([])
-    @bom_stage = :start
-    @has_held_cr = false
   } else {
-    proof one_more_byte(@partial_line, byte)
-    @continue_line(byte)
-    @partial_line = proof_only(@partial_line + [byte])
+    @line.add(byte)
   }
-}
-
-fn Parser.continue_line(edit self, byte: u8) {
-  // So no line is too long for memory.
-  claim never allocates
-
-  if @has_held_cr { @line.add('\r') }
-  if byte != '\r' { @line.add(byte) }
-  @has_held_cr = byte == '\r'
-
-  if @bom_stage is :past { return }
-
-  // Part of a byte-order mark is ordinary bytes, so the line only starts again after a whole one.
-  @bom_stage = next_bom_stage(@bom_stage, byte)
-  if @bom_stage is :whole { @line = LineContent.new(@format.layout) }
 }
 
 // Reads the last line, if it had no line end, and returns all the entries.
@@ -147,22 +107,24 @@ pub fn Parser.finish(take self) -> Entries {
   proved require @is_consistent()
 
   claim if succeeds { grammar.is_read_as((old self).text(), old @format, result) }
-
   claim if fails bad { grammar.is_refused_as((old self).text(), old @format, bad) }
 
-  if @has_held_cr { @line.add('\r') }
+  @line.flush()
   @end_line()
   @entries
 }
 
 fn Parser.end_line(edit self) {
-  spec is_header = old @is_header_due and grammar.can_be_headings(old @line.text, old @line.layout)
-  spec next = grammar.with_line((old self).rows(), old @line.text, old @line.layout)
+  spec text = old @line.content.text
+  spec layout = old @line.content.layout
+  spec is_header = old @is_header_due and grammar.can_be_headings(text, layout)
+  spec next = grammar.with_line((old self).rows(), text, layout)
   claim if is_header { succeeds and @entries == old @entries }
   claim if succeeds and not is_header { next succeeds and @rows() == next }
   claim if succeeds {
     @line.text == []
-      and @is_header_due == (old @is_header_due and grammar.is_skipped(old @line.text))
+      and @line.is_ready_for_lf()
+      and @is_header_due == (old @is_header_due and grammar.is_skipped(text))
   }
 
   claim if fails bad {
@@ -171,23 +133,23 @@ fn Parser.end_line(edit self) {
 
   claim @lines_read == old @lines_read + 1
     and @ended == old @ended
-    and @line.layout == old @line.layout
+    and @line.content.layout == layout
 
   @lines_read = @lines_read.checked_add(1) else line_count_overflowed()
   number = @lines_read
-  if not @line.is_skipped() {
+  if not @line.content.is_skipped() {
     // A line in the form of data is never taken for headings, or a file without any would silently
     // lose its first test.
-    if not (@is_header_due and @line.can_be_headings()) {
+    if not (@is_header_due and @line.content.can_be_headings()) {
       if @entries.size == max_records { fail BadLine { problem: :toomany, number } }
-      entry = @line.entry() catch problem { fail BadLine { problem, number } }
+      entry = @line.content.entry() catch problem { fail BadLine { problem, number } }
       @entries.push(entry)
     }
 
     @is_header_due = false
   }
 
-  @line = LineContent.new(@line.layout)
+  @line = InputLine.new(@line.content.layout)
 }
 
 // This takes centuries of input to reach.

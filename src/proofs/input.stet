@@ -1,25 +1,6 @@
 // Lemmas about how a text falls into lines, for the proofs of `Parser`.
 part of input
 
-spec fn without_cr(line: [u8]) -> [u8] { line.strip_suffix("\r") else line }
-
-spec fn bom_stage_of(line: [u8]) -> BomStage {
-  match line {
-    [] => :start
-    [0xef] => :one_byte
-    [0xef, 0xbb] => :two_bytes
-    [0xef, 0xbb, 0xbf] => :whole
-    else => :past
-  }
-}
-
-proof fn one_more_byte(line: [u8], byte: u8) {
-  spec stage = next_bom_stage(bom_stage_of(line), byte)
-  claim bom_stage_of(line + [byte]) == stage
-  claim grammar.without_bom(line + [byte])
-    == if stage is :whole { [] } else { grammar.without_bom(line) + [byte] }
-}
-
 proof fn one_more_line(text: [u8], line: [u8]) {
   require grammar.is_whole_lines(text), not line.has('\n')
   claim grammar.lines_in(text + line + ['\n'])
