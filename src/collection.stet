@@ -104,15 +104,18 @@ pub spec fn has_two_times(entries: [Entry]) -> Bool {
   }
 }
 
-pub spec fn has_overlap(entries: [Entry]) -> Bool { has_decline(entries) and has_rise(entries) }
+pub spec fn has_overlap(entries: [Entry]) -> Bool {
+  decline_in_entries(entries) and rise_in_entries(entries)
+}
 
-spec fn has_decline(entries: [Entry]) -> Bool {
+// As `records.decline_in_records`, but both seeds must be of one lot.
+spec fn decline_in_entries(entries: [Entry]) -> Bool {
   any early in entries {
     any late in entries { is_decline(early, late) }
   }
 }
 
-spec fn has_rise(entries: [Entry]) -> Bool {
+spec fn rise_in_entries(entries: [Entry]) -> Bool {
   any early in entries {
     any late in entries { is_rise(early, late) }
   }
@@ -137,8 +140,8 @@ spec fn is_earlier_in_lot(early: Entry, late: Entry) -> Bool {
 // Whether the likelihood has a maximum at a finite slope (R15).
 pub fn has_finite_fit(lots: [Lot]) -> Bool {
   claim result
-    == ((any lot in lots { records.germinated_precedes_failed(lot.groups) })
-      and any lot in lots { records.failed_precedes_germinated(lot.groups) })
+    == ((any lot in lots { records.decline_in_groups(lot.groups) })
+      and any lot in lots { records.rise_in_groups(lot.groups) })
 
   lots.any(lot => records.has_decline(lot.groups)) and lots.any(lot => records.has_rise(lot.groups))
 }

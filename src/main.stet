@@ -25,7 +25,7 @@ spec fn text_read() -> [u8] {
 spec fn has_input_ended() -> Bool { last io.read_stdin_chunk returned none }
 
 // Stops reading at the first bad line.
-fn read_records(format: input.Format) -> input.Entries {
+fn read_entries(format: input.Format) -> input.Entries {
   claim if succeeds {
     has_input_ended() and grammar.is_read_as(text_read(), format, result)
   }
@@ -76,7 +76,7 @@ spec fn has_overlap(entries: [records.Entry], layout: input.Layout) -> Bool {
 
 fn report_on(entries: input.Entries, asked: options.Options) -> Text {
   match asked.format.layout {
-    :one_lot => report.render(probit.fit_lines(entries.map(entry => entry.record)), asked)
+    :one_lot => report.render(probit.fit_records(entries.map(entry => entry.record)), asked)
     :named_lots => report.render_lots(joint.fit_entries(entries), asked)
   }
 }
@@ -89,15 +89,15 @@ fn run() {
 
   // Input is read once, unless the arguments are wrong.
   claim (fails Failure { exit_code: 2, message: "usage" }) == (options.parse returned none)
-  claim before read_records(format) {
-    (any options.parse returned parsed { parsed?.format == format }) and read_records never called
+  claim before read_entries(format) {
+    (any options.parse returned parsed { parsed?.format == format }) and read_entries never called
   }
 
-  claim options.parse returned none or read_records called
-  claim never uses Stdin except [read_records]
+  claim options.parse returned none or read_entries called
+  claim never uses Stdin except [read_entries]
 
   // Each of the spec's errors is given exactly when the lines that were read call for it.
-  claim every read_records failed e {
+  claim every read_entries failed e {
     match e {
       input.BadLine(bad) => fails Failure { exit_code: 3, message }
         and message.bytes == error_word(bad.problem) + " line " + signed_decimal(bad.number)
@@ -105,7 +105,7 @@ fn run() {
     }
   }
 
-  claim every read_records(format) returned entries {
+  claim every read_entries(format) returned entries {
     (fails Failure { exit_code: 3, message: "empty" }) == entries.is_empty()
       and (fails Failure { exit_code: 4, message: "times" })
         == (not entries.is_empty() and not has_two_times(entries, format.layout))
@@ -114,7 +114,7 @@ fn run() {
   }
 
   // With a finite fit, all that's left to go wrong is the search or the output.
-  claim every read_records(format) returned entries {
+  claim every read_entries(format) returned entries {
     not has_overlap(entries, format.layout)
       or succeeds
       or (fails Failure { exit_code: 4, message: "nonconvergence" })
@@ -122,24 +122,24 @@ fn run() {
   }
 
   claim (fails Failure { exit_code: 4, message: "nonconvergence" })
-    == ((probit.fit_lines failed :nonconvergence) or (joint.fit_entries failed :nonconvergence))
+    == ((probit.fit_records failed :nonconvergence) or (joint.fit_entries failed :nonconvergence))
   claim (fails Failure { exit_code: 1, .. })
-    == ((read_records failed io.Error(_)) or (io.write_stdout failed _))
+    == ((read_entries failed io.Error(_)) or (io.write_stdout failed _))
 
   // All that's printed is one report, on those lines and with the options that were asked for.
-  claim before probit.fit_lines(fitted) {
-    any read_records(format) returned entries {
+  claim before probit.fit_records(fitted) {
+    any read_entries(format) returned entries {
       format.layout is :one_lot and fitted == entries.map(entry => entry.record)
     }
   }
 
   claim before joint.fit_entries(fitted) {
-    any read_records(format) returned entries { format.layout is :named_lots and fitted == entries }
+    any read_entries(format) returned entries { format.layout is :named_lots and fitted == entries }
   }
 
   claim before report.render(fit, asked) {
     options.parse returned some(asked)
-      and any probit.fit_lines returned found { identical(found, fit) }
+      and any probit.fit_records returned found { identical(found, fit) }
   }
 
   claim before report.render_lots(fit, asked) {
@@ -161,7 +161,7 @@ fn run() {
   asked = options.parse(Env.args().map(argument => "{argument}"))
     else fail Failure { exit_code: 2, message: "usage" }
 
-  entries = read_records(asked.format) catch e {
+  entries = read_entries(asked.format) catch e {
     match e {
       input.BadLine(bad) => fail Failure {
         exit_code: 3,

@@ -25,21 +25,22 @@ pub data Fit {
 }
 
 // Fits the data lines, which may be in any order.
-pub fn fit_lines(lines: [Record]) -> Fit {
-  require lines.size <= records.max_records
+pub fn fit_records(unmerged: [Record]) -> Fit {
+  require unmerged.size <= records.max_records
 
-  // R3 and R4, from the lines themselves. This joins P1 to P2.
-  claim (fails :times) == not records.has_two_times(lines)
-  claim (fails :separated) == (records.has_two_times(lines) and not records.has_overlap(lines))
+  // R3 and R4, from the data lines themselves. This joins P1 to P2.
+  claim (fails :times) == not records.has_two_times(unmerged)
+  claim (fails :separated)
+    == (records.has_two_times(unmerged) and not records.has_overlap(unmerged))
 
   // The fit depends on nothing but the merged groups, which P4 needs.
   claim if succeeds {
-    fit(records.merge(lines)) returns same and identical(result, same)
+    fit(records.merge(unmerged)) returns same and identical(result, same)
   }
 
-  claim if fails no_fit { fit(records.merge(lines)) fails no_fit }
+  claim if fails no_fit { fit(records.merge(unmerged)) fails no_fit }
 
-  fit(records.merge(lines))
+  fit(records.merge(unmerged))
 }
 
 pub fn fit(groups: [Group]) -> Fit {

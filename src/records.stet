@@ -77,8 +77,8 @@ pub fn merge(records: [Record]) -> List<Group> {
   // Merging changes neither R3's verdict nor R4's.
   claim (result.size >= 2) == has_two_times(records)
   claim has_finite_fit(result) == has_overlap(records)
-  claim germinated_precedes_failed(result) == lines_decline(records)
-  claim failed_precedes_germinated(result) == lines_rise(records)
+  claim decline_in_groups(result) == decline_in_records(records)
+  claim rise_in_groups(result) == rise_in_records(records)
 
   claim never panics
 
@@ -151,25 +151,46 @@ pub spec fn is_within_seed_limit(groups: [Group]) -> Bool {
 }
 
 // R3 and R4, said of the data lines before they're merged.
-pub spec fn has_two_times(lines: [Record]) -> Bool {
-  any early in lines {
-    any late in lines { early.time < late.time }
+pub spec fn has_two_times(records: [Record]) -> Bool {
+  any early in records {
+    any late in records { early.time < late.time }
   }
 }
 
-pub spec fn has_overlap(lines: [Record]) -> Bool { lines_decline(lines) and lines_rise(lines) }
+pub spec fn has_overlap(records: [Record]) -> Bool {
+  decline_in_records(records) and rise_in_records(records)
+}
 
-pub spec fn lines_decline(lines: [Record]) -> Bool {
-  any early in lines {
-    any late in lines {
+// A decline is a germinated seed that's earlier than a failed one, and a rise is the reverse. The
+// functions named `decline_in_…` and `rise_in_…` state that, of each form that the counts take.
+// `has_decline` and `has_rise` are the code that's checked against them.
+pub spec fn decline_in_records(records: [Record]) -> Bool {
+  any early in records {
+    any late in records {
       early.germinated > 0 and late.germinated < late.tested and early.time < late.time
     }
   }
 }
 
-pub spec fn lines_rise(lines: [Record]) -> Bool {
-  any early in lines {
-    any late in lines {
+pub spec fn rise_in_records(records: [Record]) -> Bool {
+  any early in records {
+    any late in records {
+      early.germinated < early.tested and late.germinated > 0 and early.time < late.time
+    }
+  }
+}
+
+pub spec fn decline_in_groups(groups: [Group]) -> Bool {
+  any early in groups {
+    any late in groups {
+      early.germinated > 0 and late.germinated < late.tested and early.time < late.time
+    }
+  }
+}
+
+pub spec fn rise_in_groups(groups: [Group]) -> Bool {
+  any early in groups {
+    any late in groups {
       early.germinated < early.tested and late.germinated > 0 and early.time < late.time
     }
   }
@@ -180,7 +201,7 @@ pub fn Group.failed(self) -> Int { @tested - @germinated }
 // Whether the likelihood has a maximum at a finite intercept and slope (R4).
 pub fn has_finite_fit(groups: [Group]) -> Bool {
   // P1.
-  claim result == (germinated_precedes_failed(groups) and failed_precedes_germinated(groups))
+  claim result == (decline_in_groups(groups) and rise_in_groups(groups))
   claim never panics
 
   has_decline(groups) and has_rise(groups)
@@ -188,14 +209,14 @@ pub fn has_finite_fit(groups: [Group]) -> Bool {
 
 // Whether some germinated seed is earlier than a failed one.
 pub fn has_decline(groups: [Group]) -> Bool {
-  claim result == germinated_precedes_failed(groups)
+  claim result == decline_in_groups(groups)
 
   starts_before_end(germinated_times(groups), failed_times(groups))
 }
 
 // Whether some failed seed is earlier than a germinated one.
 pub fn has_rise(groups: [Group]) -> Bool {
-  claim result == failed_precedes_germinated(groups)
+  claim result == rise_in_groups(groups)
 
   starts_before_end(failed_times(groups), germinated_times(groups))
 }
@@ -211,20 +232,4 @@ fn failed_times(groups: [Group]) -> List<Time> {
 // Whether both have a time, and the least of `early` is below the greatest of `late`.
 fn starts_before_end(early: [Time], late: [Time]) -> Bool {
   early.min() is some(least) and late.max() is some(greatest) and least < greatest
-}
-
-pub spec fn germinated_precedes_failed(groups: [Group]) -> Bool {
-  any early in groups {
-    any late in groups {
-      early.germinated > 0 and late.germinated < late.tested and early.time < late.time
-    }
-  }
-}
-
-pub spec fn failed_precedes_germinated(groups: [Group]) -> Bool {
-  any early in groups {
-    any late in groups {
-      early.germinated < early.tested and late.germinated > 0 and early.time < late.time
-    }
-  }
 }

@@ -23,7 +23,7 @@ test "symmetric data have their half-life exactly in the middle, so a tie is see
 }
 
 test "a number that isn't finite is a bug, which is neither printed nor blamed on the data" {
-  var fit = probit.fit_lines([records.check(0, 100, 90), records.check(10_000, 100, 10)])
+  var fit = probit.fit_records([records.check(0, 100, 90), records.check(10_000, 100, 10)])
   expect render(fit, Options {}).starts_with("trend falling\n")
 
   bad = each(F64.nan(), F64.infinity())
@@ -46,7 +46,7 @@ test "the trend follows the slope's sign, even where the slope prints as zero" {
   (late, trend) = each((499_970, "falling"), (500_030, "rising"))
   lines = List.filled(5000, records.check(0, 1_000_000, 500_000))
     + List.filled(5000, records.check(20_000_000, 1_000_000, late))
-  printed = render(probit.fit_lines(lines), Options {})
+  printed = render(probit.fit_records(lines), Options {})
   expect printed.starts_with("trend {trend}\n")
   expect printed.contains("\nslope 0.00000000 se ")
 }

@@ -5,8 +5,8 @@ part of collection
 spec fn is_lot_of(lot: Lot, entries: [Entry]) -> Bool {
   lines = records_of(entries, lot.name)
   (lot.groups.size >= 2) == records.has_two_times(lines)
-    and records.germinated_precedes_failed(lot.groups) == records.lines_decline(lines)
-    and records.failed_precedes_germinated(lot.groups) == records.lines_rise(lines)
+    and records.decline_in_groups(lot.groups) == records.decline_in_records(lines)
+    and records.rise_in_groups(lot.groups) == records.rise_in_records(lines)
 }
 
 spec fn is_gathering_of(lots: [Lot], entries: [Entry]) -> Bool {
@@ -39,17 +39,17 @@ proof fn gathering_keeps_times(lots: [Lot], entries: [Entry]) {
 
 proof fn gathering_keeps_decline(lots: [Lot], entries: [Entry]) {
   require is_gathering_of(lots, entries)
-  claim has_decline(entries) == any lot in lots { records.germinated_precedes_failed(lot.groups) }
+  claim decline_in_entries(entries) == any lot in lots { records.decline_in_groups(lot.groups) }
 
   prove every lot in lots {
-    if records.germinated_precedes_failed(lot.groups) { has_decline(entries) }
+    if records.decline_in_groups(lot.groups) { decline_in_entries(entries) }
   }
 
   prove every lot in lots {
     every early in entries {
       every late in entries {
         if early.lot == lot.name and is_decline(early, late) {
-          records.germinated_precedes_failed(lot.groups)
+          records.decline_in_groups(lot.groups)
         }
       }
     }
@@ -60,10 +60,10 @@ proof fn gathering_keeps_decline(lots: [Lot], entries: [Entry]) {
 
 proof fn gathering_keeps_rise(lots: [Lot], entries: [Entry]) {
   require is_gathering_of(lots, entries)
-  claim has_rise(entries) == any lot in lots { records.failed_precedes_germinated(lot.groups) }
+  claim rise_in_entries(entries) == any lot in lots { records.rise_in_groups(lot.groups) }
 
   prove every lot in lots {
-    if records.failed_precedes_germinated(lot.groups) { has_rise(entries) }
+    if records.rise_in_groups(lot.groups) { rise_in_entries(entries) }
   } by {
     same_lines(entries, lot.name)
   }

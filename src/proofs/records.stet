@@ -2,13 +2,13 @@
 part of records
 
 // What P2 says of `merge`.
-spec fn is_merge_of(groups: [Group], lines: [Record]) -> Bool {
+spec fn is_merge_of(groups: [Group], records: [Record]) -> Bool {
   is_in_time_order(groups)
     and (every time: Int {
-      tested_in_groups(groups, time) == tested_in_records(lines, time)
+      tested_in_groups(groups, time) == tested_in_records(records, time)
     })
     and every time: Int {
-      germinated_in_groups(groups, time) == germinated_in_records(lines, time)
+      germinated_in_groups(groups, time) == germinated_in_records(records, time)
     }
 }
 
@@ -29,10 +29,10 @@ proof fn totals_of_groups(groups: [Group], time: Int) {
 }
 
 // Whether a time has a seed that germinated, or else one that failed.
-spec fn lines_have(lines: [Record], time: Int, did_germinate: Bool) -> Bool {
-  any line in lines {
-    line.time == time
-      and if did_germinate { line.germinated > 0 } else { line.germinated < line.tested }
+spec fn records_have(records: [Record], time: Int, did_germinate: Bool) -> Bool {
+  any record in records {
+    record.time == time
+      and if did_germinate { record.germinated > 0 } else { record.germinated < record.tested }
   }
 }
 
@@ -43,42 +43,42 @@ spec fn groups_have(groups: [Group], time: Int, did_germinate: Bool) -> Bool {
   }
 }
 
-proof fn same_seeds_at(lines: [Record], groups: [Group], time: Time) {
-  require is_merge_of(groups, lines)
-  claim lines_have(lines, time, true) == groups_have(groups, time, true)
-  claim lines_have(lines, time, false) == groups_have(groups, time, false)
+proof fn same_seeds_at(records: [Record], groups: [Group], time: Time) {
+  require is_merge_of(groups, records)
+  claim records_have(records, time, true) == groups_have(groups, time, true)
+  claim records_have(records, time, false) == groups_have(groups, time, false)
 
   totals_of_groups(groups, time)
 }
 
-proof fn merging_keeps_overlap(lines: [Record], groups: [Group]) {
-  require is_merge_of(groups, lines)
-  claim lines_decline(lines) == germinated_precedes_failed(groups)
-  claim lines_rise(lines) == failed_precedes_germinated(groups)
-  claim has_two_times(lines) == (groups.size >= 2)
+proof fn merging_keeps_overlap(records: [Record], groups: [Group]) {
+  require is_merge_of(groups, records)
+  claim decline_in_records(records) == decline_in_groups(groups)
+  claim rise_in_records(records) == rise_in_groups(groups)
+  claim has_two_times(records) == (groups.size >= 2)
 
-  prove every line in lines {
-    if line.germinated > 0 { groups_have(groups, line.time, true) }
+  prove every record in records {
+    if record.germinated > 0 { groups_have(groups, record.time, true) }
   } by {
-    same_seeds_at(lines, groups, line.time)
+    same_seeds_at(records, groups, record.time)
   }
 
-  prove every line in lines {
-    if line.germinated < line.tested { groups_have(groups, line.time, false) }
+  prove every record in records {
+    if record.germinated < record.tested { groups_have(groups, record.time, false) }
   } by {
-    same_seeds_at(lines, groups, line.time)
-  }
-
-  prove every group in groups {
-    if group.germinated > 0 { lines_have(lines, group.time, true) }
-  } by {
-    same_seeds_at(lines, groups, group.time)
+    same_seeds_at(records, groups, record.time)
   }
 
   prove every group in groups {
-    if group.germinated < group.tested { lines_have(lines, group.time, false) }
+    if group.germinated > 0 { records_have(records, group.time, true) }
   } by {
-    same_seeds_at(lines, groups, group.time)
+    same_seeds_at(records, groups, group.time)
+  }
+
+  prove every group in groups {
+    if group.germinated < group.tested { records_have(records, group.time, false) }
+  } by {
+    same_seeds_at(records, groups, group.time)
   }
 }
 
@@ -106,8 +106,8 @@ proof fn same_groups_same_order(first: [Group], second: [Group]) {
   }
 }
 
-proof fn totals_decide_groups(first: [Group], second: [Group], lines: [Record]) {
-  require is_merge_of(first, lines), is_merge_of(second, lines)
+proof fn totals_decide_groups(first: [Group], second: [Group], records: [Record]) {
+  require is_merge_of(first, records), is_merge_of(second, records)
   claim first == second
 
   // Each list has all of the other's groups, and both are in order.
