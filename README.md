@@ -76,7 +76,7 @@ grammar as src/grammar.stet states it)
   same error on the same line (P11).
 - An input with a carriage return that isn't just before a line feed is always refused (P12).
 
-**Merging, and whether there's a fit** (src/records.stet, src/probit.stet)
+**Merging, and whether there's a fit** (src/records.stet, src/single.stet)
 - Merging keeps each time's totals of tested and germinated, and gives exactly the input's times, in
   strictly increasing order (P2). The fit is always given its times in that order.
 - The test for a finite fit says yes exactly when some germinated seed is earlier than a failed one,

@@ -5,6 +5,7 @@ import ./probit { Derivatives, Fit, NoFit }
 import ./records { Entry, ticks_per_unit }
 import ./regression { Line, Moments }
 import ./slope
+import ./single
 
 const least_weight = 1e-6  // R19.
 
@@ -65,18 +66,18 @@ pub fn fit(lots: [Lot]) -> JointFit {
 
   // P7. A lot by itself has the fit, or the error, that it has without `--lots`.
   claim if lots is [only] and succeeds {
-    probit.fit(only.groups) returns alone
+    single.fit(only.groups) returns alone
       and result.lots[0].outcome is :fitted(same)
       and identical(same, alone)
   }
 
-  claim if lots is [only] and fails no_fit { probit.fit(only.groups) fails no_fit }
+  claim if lots is [only] and fails no_fit { single.fit(only.groups) fails no_fit }
 
   if lots.all(lot => lot.groups.size < 2) { fail NoFit.times }
   if not collection.has_finite_fit(lots) { fail NoFit.separated }
 
   remaining = lots.filter(lot => not lot.is_set_aside())
-  if remaining is [only] { return with_one_fit(lots, probit.fit(only.groups)) }
+  if remaining is [only] { return with_one_fit(lots, single.fit(only.groups)) }
 
   with_shared_slope(lots, remaining)
 }

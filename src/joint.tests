@@ -1,6 +1,7 @@
 import random
 import ./hard_lots { hard_lot }
 import ./records { Group }
+import ./single
 
 // Each row is a time in ticks, tested and germinated.
 fn lot_of(name: Str, rows: [(Int, Int, Int)]) -> Lot {
@@ -70,7 +71,7 @@ test "lots that are set aside change nothing" {
 test "P7: a hard lot by itself gets exactly its own fit, and is never undetermined" (seed: u32) {
   var rng = random.new(seed)
   lot = Lot { name: "A", groups: hard_lot(edit rng) }
-  alone = probit.fit(lot.groups) catch no_fit {
+  alone = single.fit(lot.groups) catch no_fit {
     expect fit([lot]) fails same and same == no_fit
     return
   }

@@ -4,11 +4,11 @@ import system
 import ./collection
 import ./grammar
 import ./input
+import ./joint
 import ./options
-import ./probit
 import ./records
 import ./report
-import ./joint
+import ./single
 
 // `message` follows "error: " on standard error.
 type Failure { exit_code: u8, message: Text }
@@ -76,7 +76,7 @@ spec fn has_overlap(entries: [records.Entry], layout: input.Layout) -> Bool {
 
 fn report_on(entries: input.Entries, asked: options.Options) -> Text {
   match asked.format.layout {
-    :one_lot => report.render(probit.fit_records(entries.map(entry => entry.record)), asked)
+    :one_lot => report.render(single.fit_records(entries.map(entry => entry.record)), asked)
     :named_lots => report.render_lots(joint.fit_entries(entries), asked)
   }
 }
@@ -122,12 +122,12 @@ fn run() {
   }
 
   claim (fails Failure { exit_code: 4, message: "nonconvergence" })
-    == ((probit.fit_records failed :nonconvergence) or (joint.fit_entries failed :nonconvergence))
+    == ((single.fit_records failed :nonconvergence) or (joint.fit_entries failed :nonconvergence))
   claim (fails Failure { exit_code: 1, .. })
     == ((read_entries failed io.Error(_)) or (io.write_stdout failed _))
 
   // All that's printed is one report, on those lines and with the options that were asked for.
-  claim before probit.fit_records(fitted) {
+  claim before single.fit_records(fitted) {
     any read_entries(format) returned entries {
       format.layout is :one_lot and fitted == entries.map(entry => entry.record)
     }
@@ -139,7 +139,7 @@ fn run() {
 
   claim before report.render(fit, asked) {
     options.parse returned some(asked)
-      and any probit.fit_records returned found { identical(found, fit) }
+      and any single.fit_records returned found { identical(found, fit) }
   }
 
   claim before report.render_lots(fit, asked) {

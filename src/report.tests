@@ -1,6 +1,7 @@
 import sim
 import tasks
 import ./records
+import ./single
 
 test "a tie in the stored value goes to the even digit" {
   expect fixed(0.0625, 3) == "0.062"
@@ -19,11 +20,11 @@ test "symmetric data have their half-life exactly in the middle, so a tie is see
   germinated = each(51..100)
   groups =
     records.merge([records.check(0, 100, germinated), records.check(125, 100, 100 - germinated)])
-  expect render(probit.fit(groups), Options {}).contains("\nhalf-life 0.062\n")
+  expect render(single.fit(groups), Options {}).contains("\nhalf-life 0.062\n")
 }
 
 test "a number that isn't finite is a bug, which is neither printed nor blamed on the data" {
-  var fit = probit.fit_records([records.check(0, 100, 90), records.check(10_000, 100, 10)])
+  var fit = single.fit_records([records.check(0, 100, 90), records.check(10_000, 100, 10)])
   expect render(fit, Options {}).starts_with("trend falling\n")
 
   bad = each(F64.nan(), F64.infinity())
@@ -46,7 +47,7 @@ test "the trend follows the slope's sign, even where the slope prints as zero" {
   (late, trend) = each((499_970, "falling"), (500_030, "rising"))
   lines = List.filled(5000, records.check(0, 1_000_000, 500_000))
     + List.filled(5000, records.check(20_000_000, 1_000_000, late))
-  printed = render(probit.fit_records(lines), Options {})
+  printed = render(single.fit_records(lines), Options {})
   expect printed.starts_with("trend {trend}\n")
   expect printed.contains("\nslope 0.00000000 se ")
 }

@@ -1,5 +1,6 @@
 import random
 import ./hard_lots { bisect, hard_lot, likelihood_derivative }
+import ./single
 
 // Each row is a time in ticks, tested and germinated.
 fn lot_of(rows: [(Int, Int, Int)]) -> Lot {
@@ -33,7 +34,7 @@ test "a hard lot gets the line that it would get by itself" (seed: u32) {
   var rng = random.new(seed)
   for _ in 0..10 {
     groups = hard_lot(edit rng)
-    alone = probit.fit(groups) catch :times | :separated { continue }
+    alone = single.fit(groups) catch :times | :separated { continue }
     line = best_line(most_likely([Lot { name: "A", groups }]), groups).rescaled(1000.0)
     expect (line.at(0.0) - alone.line.at(0.0)).abs() <= 1e-8 * alone.covariance.at(0.0).sqrt()
     expect (line.slope - alone.line.slope).abs() <= 1e-8 * alone.covariance.slope.sqrt()
