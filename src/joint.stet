@@ -3,7 +3,6 @@ import math
 import ./collection { Lot }
 import ./probit { Derivatives, Fit, NoFit }
 import ./records { Entry, ticks_per_unit }
-import ./regression { Line, Moments }
 import ./slope
 import ./single
 
@@ -160,18 +159,13 @@ fn set_aside(lot: Lot) -> Outcome? {
   none
 }
 
-fn weights_at(line: Line, lot: Lot) -> Moments {
-  derivatives = Derivatives.at(line, lot.groups)
-  Moments.of(derivatives.times, derivatives.weights)
-}
-
 // What a lot adds to the expected information on the slope, once its own level is allowed for.
 fn information(shared_slope: F64, lot: Lot) -> F64 {
   proved require lot.is_well_formed()
 
   claim if fails no_fit { no_fit is :nonconvergence }
 
-  weights = weights_at(slope.best_line(shared_slope, lot.groups), lot)
+  weights = Derivatives.at(slope.best_line(shared_slope, lot.groups), lot.groups).weight_moments()
   if weights.total == 0.0 { 0.0 } else { weights.spread() }
 }
 
@@ -192,7 +186,7 @@ fn lot_outcome(
   }
 
   line = slope.best_line(shared_slope, lot.groups)
-  weights = weights_at(line, lot)
+  weights = Derivatives.at(line, lot.groups).weight_moments()
   if weights.total < least_weight { return :undetermined(probit.deviance(line, lot.groups)) }
-  :fitted(Fit.of(line, weights.covariance(slope_variance), lot.groups, degrees_of_freedom))
+  :fitted(Fit.of(line, weights.shared_covariance(slope_variance), lot.groups, degrees_of_freedom))
 }

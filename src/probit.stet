@@ -3,7 +3,7 @@
 import math
 import ./normal
 import ./records { Group, ticks_per_unit }
-import ./regression { Covariance, Line }
+import ./regression { Covariance, Line, Moments }
 
 pub const step_tolerance = 1e-5  // In η, which rounding can move by 4e-7 far from a tight cluster.
 
@@ -70,14 +70,11 @@ pub fn Derivatives.at(line: Line, groups: [Group]) -> Derivatives {
   all
 }
 
-// This needs the curvatures, and not the weights. A seed far out in the wrong tail pulls hard but
-// has almost no weight, so a step by the weights overshoots.
-pub fn Derivatives.newton_step(self) -> Line {
-  Covariance.of(@times, @curvatures).step(@times, @scores)
-}
+// The observed information, which guides a search.
+pub fn Derivatives.curvature_moments(self) -> Moments { Moments.of(@times, @curvatures) }
 
-// R6.
-pub fn Derivatives.covariance(self) -> Covariance { Covariance.of(@times, @weights) }
+// The expected information, which gives a fit its covariance (R6).
+pub fn Derivatives.weight_moments(self) -> Moments { Moments.of(@times, @weights) }
 
 // R7.
 pub fn deviance(line: Line, groups: [Group]) -> F64 {

@@ -1,4 +1,5 @@
-// Straight lines over time, and the weighted least squares that each step of the fit solves.
+// Straight lines over time, and the weighted sums that give a line's Newton step and its
+// covariance.
 //
 // Time that's measured from its mean, as R10's x is, still cancels badly when nearly all the weight
 // lies in a short stretch far from that mean. So lines and covariances are held about an origin
@@ -14,7 +15,7 @@ pub fn Line.at(self, time: F64) -> F64 { @level + @slope * (time - @origin) }
 pub fn Line.about(self, origin: F64) -> Line { Line { origin, level: @at(origin), slope: @slope } }
 
 // Adds `fraction` of `step` to the line. The sum has the step's origin.
-pub fn Line.plus(self, step: Line, fraction: F64 = 1.0) -> Line {
+pub fn Line.plus(self, step: Line, fraction: F64) -> Line {
   Line {
     origin: step.origin,
     level: @at(step.origin) + fraction * step.level,
@@ -60,26 +61,38 @@ pub fn Moments.torque(self, times: [F64], scores: [F64]) -> F64 {
   math.exact_dot(times.map(time => time - @origin), scores) - @offset() * math.exact_sum(scores)
 }
 
+// The inverse of the matrix Σ w·(1, d)ᵀ(1, d), as its top left, top right and bottom right.
+fn Moments.inverse(self) -> (F64, F64, F64) {
+  determinant = @total * @second - @first * @first
+  (@second / determinant, -@first / determinant, @total / determinant)
+}
+
+// Newton's step for the gradient Σ score·(1, d), if these are the moments of the curvatures.
+pub fn Moments.newton_step(self, times: [F64], scores: [F64]) -> Line {
+  require times.size == scores.size
+
+  by_level = math.exact_sum(scores)
+  by_slope = math.exact_dot(times.map(time => time - @origin), scores)
+  (level, cross, slope) = @inverse()
+  Line {
+    origin: @origin,
+    level: level * by_level + cross * by_slope,
+    slope: cross * by_level + slope * by_slope,
+  }
+}
+
 // The variances of a line's level at `origin` and of its slope, and their covariance.
 pub data Covariance { origin: F64, level: F64, cross: F64, slope: F64 }
 
-// The inverse of the information Σ w·(1, t)ᵀ(1, t), for times that are whole numbers.
-pub fn Covariance.of(times: [F64], weights: [F64]) -> Covariance {
-  require times.size == weights.size
-
-  Moments { origin, total, first, second } = Moments.of(times, weights)
-  determinant = total * second - first * first
-  Covariance {
-    origin,
-    level: second / determinant,
-    cross: -first / determinant,
-    slope: total / determinant,
-  }
+// The covariance of a line that's fitted by itself, if these are the moments of R6's weights.
+pub fn Moments.covariance(self) -> Covariance {
+  (level, cross, slope) = @inverse()
+  Covariance { origin: @origin, level, cross, slope }
 }
 
 // The covariance of a line whose slope has this variance, because other lines share it (R17). The
 // line's value at the weighted mean time is independent of the slope.
-pub fn Moments.covariance(self, slope_variance: F64) -> Covariance {
+pub fn Moments.shared_covariance(self, slope_variance: F64) -> Covariance {
   Covariance {
     origin: @origin,
     level: 1.0 / @total + @offset() * @offset() * slope_variance,
@@ -92,19 +105,6 @@ pub fn Moments.covariance(self, slope_variance: F64) -> Covariance {
 pub fn Covariance.at(self, time: F64) -> F64 {
   distance = time - @origin
   @level + distance * (2.0 * @cross + distance * @slope)
-}
-
-// The covariance times the gradient Σ score·(1, t), which is a step toward the maximum.
-pub fn Covariance.step(self, times: [F64], scores: [F64]) -> Line {
-  require times.size == scores.size
-
-  by_level = math.exact_sum(scores)
-  by_slope = math.exact_dot(times.map(time => time - @origin), scores)
-  Line {
-    origin: @origin,
-    level: @level * by_level + @cross * by_slope,
-    slope: @cross * by_level + @slope * by_slope,
-  }
 }
 
 // The covariance of `Line.rescaled`.

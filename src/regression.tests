@@ -1,6 +1,6 @@
 test "the covariance is the inverse of the information" {
   // The information is [[4, 7], [7, 19]], whose determinant is 27.
-  covariance = Covariance.of([0.0, 1.0, 3.0], [1.0, 1.0, 2.0])
+  covariance = Moments.of([0.0, 1.0, 3.0], [1.0, 1.0, 2.0]).covariance()
   expect covariance.at(0.0).is_near(19.0 / 27.0, 1e-15)
   expect covariance.at(1.0).is_near((19.0 - 14.0 + 4.0) / 27.0, 1e-15)
   expect covariance.slope.is_near(4.0 / 27.0, 1e-15)
@@ -15,17 +15,16 @@ test "spread and torque are taken about the weighted mean" {
 }
 
 test "a line that shares its slope with no other has the usual covariance" {
-  (times, weights) = ([0.0, 1.0, 3.0], [1.0, 1.0, 2.0])
-  moments = Moments.of(times, weights)
+  moments = Moments.of([0.0, 1.0, 3.0], [1.0, 1.0, 2.0])
   time = each(0.0, 1.0, 5.0)
-  expected = Covariance.of(times, weights).at(time)
-  expect moments.covariance(1.0 / moments.spread()).at(time).is_near(expected, 1e-15)
+  expected = moments.covariance().at(time)
+  expect moments.shared_covariance(1.0 / moments.spread()).at(time).is_near(expected, 1e-15)
 }
 
 test "a step recovers a line from its weighted values, even in a distant cluster" {
   start = each(0.0, 19_999_990.0)
   times = [start, start + 1.0, start + 3.0]
-  step = Covariance.of(times, [1.0, 1.0, 2.0]).step(times, [5.0, 3.0, 2.0 * -1.0])
+  step = Moments.of(times, [1.0, 1.0, 2.0]).newton_step(times, [5.0, 3.0, 2.0 * -1.0])
   expect step.at(start).is_near(5.0, 1e-14)
   expect step.slope.is_near(-2.0, 1e-14)
 }

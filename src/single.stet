@@ -45,7 +45,8 @@ pub fn fit(groups: [Group]) -> Fit {
   if not records.has_finite_fit(groups) { fail NoFit.separated }
 
   line = most_likely_line(groups)
-  Fit.of(line, Derivatives.at(line, groups).covariance(), groups, groups.size - 2)
+  weights = Derivatives.at(line, groups).weight_moments()
+  Fit.of(line, weights.covariance(), groups, groups.size - 2)
 }
 
 // R5, by Newton's method from the best flat line. The log likelihood is concave, so only its
@@ -56,7 +57,7 @@ fn most_likely_line(groups: [Group], step_limit: Int = max_steps) -> Line {
   level = normal.probit(groups.sum(group => group.germinated), groups.sum(group => group.failed()))
   var line = Line { origin: 0.0, level, slope: 0.0 }, was_short = false
   for _ in 0..step_limit {
-    step = Derivatives.at(line, groups).newton_step()
+    step = newton_step(line, groups)
     fraction = accepted_fraction(line, step, groups) else fail NoFit.nonconvergence
     line = line.plus(step, fraction)
 
@@ -67,6 +68,13 @@ fn most_likely_line(groups: [Group], step_limit: Int = max_steps) -> Line {
   }
 
   fail NoFit.nonconvergence
+}
+
+// This needs the curvatures, and not the weights. A seed far out in the wrong tail pulls hard but
+// has almost no weight, so a step by the weights overshoots.
+fn newton_step(line: Line, groups: [Group]) -> Line {
+  derivatives = Derivatives.at(line, groups)
+  derivatives.curvature_moments().newton_step(derivatives.times, derivatives.scores)
 }
 
 // Whether the step barely moves η at any time. Being small in standard errors wouldn't do: a time

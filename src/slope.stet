@@ -38,7 +38,7 @@ pub fn most_likely(lots: [Lot]) -> F64 {
       // Turning the last line about its center of curvature leaves it nearly at its best level.
       line = with_best_level(Line { ..lines[at], slope }, lot.groups)
       derivatives = Derivatives.at(line, lot.groups)
-      moments = Moments.of(derivatives.times, derivatives.curvatures)
+      moments = derivatives.curvature_moments()
       if moments.total < negligible { continue }
 
       lines[at] = line.about(moments.origin)
@@ -59,8 +59,7 @@ pub fn best_line(slope: F64, groups: [Group]) -> Line {
 
   // Far from the origin, η is rounded coarsely. So move the origin to where η matters, and repeat.
   rough = with_best_level(middle_line(slope, groups), groups)
-  derivatives = Derivatives.at(rough, groups)
-  moments = Moments.of(derivatives.times, derivatives.curvatures)
+  moments = Derivatives.at(rough, groups).curvature_moments()
   if moments.total < negligible { return rough }
   with_best_level(rough.about(moments.origin), groups)
 }
