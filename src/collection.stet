@@ -146,9 +146,13 @@ pub fn has_finite_fit(lots: [Lot]) -> Bool {
   lots.any(lot => records.has_decline(lot.groups)) and lots.any(lot => records.has_rise(lot.groups))
 }
 
-pub fn Lot.has_germinated(self) -> Bool { @groups.any(group => group.germinated > 0) }
+// Why a lot is set aside from the fit (R14). Such a lot has no finite intercept.
+pub type SetAside = all_germinated | none_germinated
 
-pub fn Lot.has_failed(self) -> Bool { @groups.any(group => group.failed() > 0) }
+pub fn Lot.reason_to_set_aside(self) -> SetAside? {
+  if @groups.all(group => group.failed() == 0) { return :all_germinated }
+  if @groups.all(group => group.germinated == 0) { return :none_germinated }
+  none
+}
 
-// R14. Such a lot has no finite intercept.
-pub fn Lot.is_set_aside(self) -> Bool { not (@has_germinated() and @has_failed()) }
+pub fn Lot.is_set_aside(self) -> Bool { @reason_to_set_aside() is not none }

@@ -1,15 +1,16 @@
 // Fits the lots of a collection together (R14 to R19).
 import math
-import ./collection { Lot }
+import ./collection { Lot, SetAside }
 import ./probit { Derivatives, Fit, NoFit }
 import ./records { Entry, ticks_per_unit }
+import ./regression { Line, Moments }
 import ./slope
 import ./single
 
 const least_weight = 1e-6  // R19.
 
 // A lot's `Fit` has the degrees of freedom of the whole collection.
-pub type Outcome = all_germinated | none_germinated | undetermined(deviance: F64) | fitted(Fit)
+pub type Outcome = set_aside(SetAside) | undetermined(deviance: F64) | fitted(Fit)
 
 pub data LotFit { name: Text, outcome: Outcome }
 
@@ -21,7 +22,7 @@ pub fn JointFit.deviance(self) -> F64 {
   math.exact_sum(@lots.map(lot => match lot.outcome {
     :fitted(fit) => fit.deviance
     :undetermined(deviance) => deviance
-    :all_germinated | :none_germinated => 0.0
+    :set_aside(_) => 0.0
   }))
 }
 
@@ -83,7 +84,7 @@ pub fn fit(lots: [Lot]) -> JointFit {
 
 spec fn JointFit.is_listing_of(self, lots: [Lot]) -> Bool {
   @lots.size == lots.size and every i in 0..lots.size {
-    is_line_for(@lots[i], lots[i]) and @is_shared_by(@lots[i].outcome)
+    is_listed_as(@lots[i], lots[i]) and @is_shared_by(@lots[i].outcome)
   }
 }
 
@@ -100,11 +101,12 @@ spec fn JointFit.is_shared_by(self, outcome: Outcome) -> Bool {
   }
 }
 
-spec fn is_line_for(listed: LotFit, lot: Lot) -> Bool {
+spec fn is_listed_as(listed: LotFit, lot: Lot) -> Bool {
   listed.name == lot.name
-    and (listed.outcome is :all_germinated)
+    and (listed.outcome is :set_aside(:all_germinated))
       == (every group in lot.groups { group.germinated == group.tested })
-    and (listed.outcome is :none_germinated) == every group in lot.groups { group.germinated == 0 }
+    and (listed.outcome is :set_aside(:none_germinated))
+      == every group in lot.groups { group.germinated == 0 }
 }
 
 // A lot that shares its slope with no other keeps the fit that it has without `--lots`, since
@@ -114,7 +116,14 @@ fn with_one_fit(lots: [Lot], alone: Fit) -> JointFit {
     slope: alone.line.slope,
     slope_variance: alone.covariance.slope,
     degrees_of_freedom: alone.degrees_of_freedom,
-    lots: lots.map(lot => LotFit { name: lot.name, outcome: set_aside(lot) else :fitted(alone) }),
+    lots: lots.map(lot => LotFit {
+      name: lot.name,
+      outcome: if lot.reason_to_set_aside() is some(why) {
+        :set_aside(why)
+      } else {
+        :fitted(alone)
+      },
+    }),
   }
 }
 
@@ -130,15 +139,16 @@ fn with_shared_slope(lots: [Lot], remaining: [Lot]) -> JointFit {
   }
 
   found = slope.most_likely(remaining)
+  placements = lots.map(lot => Placement.of(lot, found))
   var total_information = math.ExactSum.new()
-  for lot in remaining { total_information.add(information(found, lot)) }
+  for placement in placements { total_information.add(placement.information()) }
   variance = 1.0 / total_information.value()
 
   proof sum_le(remaining, lot => lot.groups.size, _ => 10_000)
   unit = F64(ticks_per_unit)
   var joint = JointFit {
-    slope: found * unit,
-    slope_variance: variance * unit * unit,
+    slope: regression.rescaled_slope(found, unit),
+    slope_variance: regression.rescaled_slope_variance(variance, unit),
     degrees_of_freedom: remaining.sum(lot => lot.groups.size) - remaining.size - 1,
     lots: [],
   }
@@ -146,47 +156,48 @@ fn with_shared_slope(lots: [Lot], remaining: [Lot]) -> JointFit {
   for done, lot in lots {
     invariant joint.is_listing_of(lots[..done])
 
-    outcome = set_aside(lot) else lot_outcome(lot, found, variance, joint.degrees_of_freedom)
+    outcome = placements[done].outcome(lot, variance, joint.degrees_of_freedom)
     joint.lots.push(LotFit { name: lot.name, outcome })
   }
 
   joint
 }
 
-fn set_aside(lot: Lot) -> Outcome? {
-  if not lot.has_failed() { return :all_germinated }
-  if not lot.has_germinated() { return :none_germinated }
-  none
-}
+// Where a slope puts a lot: on its most likely line, in ticks, with R6's weights there.
+type Placement = set_aside(SetAside) | on_line(line: Line, weights: Moments)
 
-// What a lot adds to the expected information on the slope, once its own level is allowed for.
-fn information(shared_slope: F64, lot: Lot) -> F64 {
+fn Placement.of(lot: Lot, shared_slope: F64) -> Placement {
   proved require lot.is_well_formed()
 
   claim if fails no_fit { no_fit is :nonconvergence }
+  claim if succeeds and result is :on_line(line, _) { identical(line.slope, shared_slope) }
 
-  weights = Derivatives.at(slope.best_line(shared_slope, lot.groups), lot.groups).weight_moments()
-  if weights.total == 0.0 { 0.0 } else { weights.spread() }
+  if lot.reason_to_set_aside() is some(why) { return :set_aside(why) }
+  line = slope.best_line(shared_slope, lot.groups)
+  :on_line(line, Derivatives.at(line, lot.groups).weight_moments())
 }
 
-// The slope and its variance are in ticks.
-fn lot_outcome(
-  lot: Lot,
-  shared_slope: F64,
-  slope_variance: F64,
-  degrees_of_freedom: Int,
-) -> Outcome {
+// What the lot adds to the expected information on the slope, once its own level is allowed for.
+fn Placement.information(self) -> F64 {
+  if self is :on_line(_, weights) and weights.total != 0.0 { weights.spread() } else { 0.0 }
+}
+
+// The slope's variance is in ticks.
+fn Placement.outcome(self, lot: Lot, slope_variance: F64, degrees_of_freedom: Int) -> Outcome {
   proved require lot.is_well_formed()
 
-  claim if fails no_fit { no_fit is :nonconvergence }
-  claim if succeeds { result is :undetermined(_) | :fitted(_) }
-  claim if succeeds and result is :fitted(own) {
-    identical(own.line.slope, shared_slope * 1000.0)
+  claim (result is :undetermined(_) | :fitted(_)) == (self is :on_line(_, _))
+  claim if self is :on_line(line, _) and result is :fitted(own) {
+    identical(own.line.slope, line.slope * 1000.0)
       and identical(own.covariance.slope, slope_variance * 1000.0 * 1000.0)
   }
 
-  line = slope.best_line(shared_slope, lot.groups)
-  weights = Derivatives.at(line, lot.groups).weight_moments()
-  if weights.total < least_weight { return :undetermined(probit.deviance(line, lot.groups)) }
-  :fitted(Fit.of(line, weights.shared_covariance(slope_variance), lot.groups, degrees_of_freedom))
+  match self {
+    :set_aside(why) => :set_aside(why)
+    :on_line(line, weights) => {
+      if weights.total < least_weight { return :undetermined(probit.deviance(line, lot.groups)) }
+      covariance = weights.shared_covariance(slope_variance)
+      :fitted(Fit.of(line, covariance, lot.groups, degrees_of_freedom))
+    }
+  }
 }

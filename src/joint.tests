@@ -62,8 +62,8 @@ test "lots that are set aside change nothing" {
   expected = fit(lots)
   aside = [lot_of("C", [(0, 5, 5), (9, 7, 7)]), lot_of("D", [(3, 5, 0)])]
   listed = [
-    LotFit { name: "C", outcome: :all_germinated },
-    LotFit { name: "D", outcome: :none_germinated },
+    LotFit { name: "C", outcome: :set_aside(:all_germinated) },
+    LotFit { name: "D", outcome: :set_aside(:none_germinated) },
   ]
   expect fit(lots + aside) == JointFit { ..expected, lots: expected.lots + listed }
 }
@@ -78,5 +78,5 @@ test "P7: a hard lot by itself gets exactly its own fit, and is never undetermin
 
   expect fit([lot]).lots == [LotFit { name: "A", outcome: :fitted(alone) }]
   expect fit([lot]).deviance() == alone.deviance
-  expect lot_outcome(lot, alone.line.slope / 1000.0, 1.0, 0) is :fitted(_)
+  expect Placement.of(lot, alone.line.slope / 1000.0).outcome(lot, 1.0, 0) is :fitted(_)
 }

@@ -25,8 +25,10 @@ pub fn Line.plus(self, step: Line, fraction: F64) -> Line {
 
 // The same line, where `factor` of the old time units make one of the new.
 pub fn Line.rescaled(self, factor: F64) -> Line {
-  Line { origin: @origin / factor, level: @level, slope: @slope * factor }
+  Line { origin: @origin / factor, level: @level, slope: rescaled_slope(@slope, factor) }
 }
+
+pub fn rescaled_slope(slope: F64, factor: F64) -> F64 { slope * factor }
 
 // Σ w, Σ w·d and Σ w·d², where d is a time's distance from `origin`.
 pub data Moments { origin: F64, total: F64, first: F64, second: F64 }
@@ -113,6 +115,8 @@ pub fn Covariance.rescaled(self, factor: F64) -> Covariance {
     origin: @origin / factor,
     level: @level,
     cross: @cross * factor,
-    slope: @slope * factor * factor,
+    slope: rescaled_slope_variance(@slope, factor),
   }
 }
+
+pub fn rescaled_slope_variance(variance: F64, factor: F64) -> F64 { variance * factor * factor }

@@ -76,8 +76,8 @@ pub fn render_lots(fit: JointFit, asked: Options) -> Text {
 
 fn outcome_words(outcome: Outcome, asked: Options) -> Text {
   match outcome {
-    :all_germinated => "all-germinated"
-    :none_germinated => "none-germinated"
+    :set_aside(:all_germinated) => "all-germinated"
+    :set_aside(:none_germinated) => "none-germinated"
     :undetermined(deviance) => "deviance {fixed(deviance, 3)} undetermined"
     :fitted(fit) => {
       var words = "deviance {fixed(fit.deviance, 3)} {intercept_words(fit)}"
