@@ -1,4 +1,5 @@
-// Reads germination counts from standard input, and prints their probit fit and half-life.
+// Reads germination counts from standard input, for one lot or for a collection that shares a
+// slope. Prints their probit fit, with each lot's half-life and, if asked, its time at a standard.
 import io
 import system
 import ./collection

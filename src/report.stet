@@ -11,13 +11,13 @@ pub fn render(fit: Fit, asked: Options) -> Text {
   claim before printf.format_double(number, _, _) { number.is_finite() }
 
   // Each part is about this fit, with these options.
-  claim before six_lines(used, level) { identical(used, fit) and level == asked.confidence }
+  claim before fit_summary(used, level) { identical(used, fit) and level == asked.confidence }
   claim before standard_words(used, standard, level) {
     identical(used, fit) and asked.standard == standard and level == asked.confidence
   }
 
-  claim any six_lines returned lines {
-    if asked.standard is none { result == lines } else { result.starts_with(lines) }
+  claim any fit_summary returned summary {
+    if asked.standard is none { result == summary } else { result.starts_with(summary) }
   }
 
   // Both intervals are bounded just if there's a trend.
@@ -25,12 +25,13 @@ pub fn render(fit: Fit, asked: Options) -> Text {
     (found is :bounded(_, _)) == not result.starts_with("trend none\n")
   }
 
-  lines = six_lines(fit, asked.confidence)
-  standard = asked.standard else return lines
-  "{lines}{standard_words(fit, standard, asked.confidence)}\n"
+  summary = fit_summary(fit, asked.confidence)
+  standard = asked.standard else return summary
+  "{summary}{standard_words(fit, standard, asked.confidence)}\n"
 }
 
-fn six_lines(fit: Fit, confidence: Confidence) -> Text {
+// The report on a single lot, without a standard's line.
+fn fit_summary(fit: Fit, confidence: Confidence) -> Text {
   // The half-life and the interval are those of this fit, at this confidence.
   claim before fieller.half_life(used) { identical(used, fit) }
   claim before fieller.interval(used, level) { identical(used, fit) and level == confidence }
@@ -43,7 +44,7 @@ fn six_lines(fit: Fit, confidence: Confidence) -> Text {
     trend {trend_word(fit.line.slope, fit.covariance.slope, confidence)}
     {intercept_words(fit)}
     {slope_words(fit.line.slope, fit.covariance.slope)}
-    deviance {fixed(fit.deviance, 3)} df {fit.degrees_of_freedom}
+    {deviance_words(fit.deviance)} df {fit.degrees_of_freedom}
     half-life {time_word(fieller.half_life(fit))}
     interval {interval_words(fieller.interval(fit, confidence))}
 
@@ -64,7 +65,7 @@ pub fn render_lots(fit: JointFit, asked: Options) -> Text {
   var text = """
     trend {trend_word(fit.slope, fit.slope_variance, asked.confidence)}
     {slope_words(fit.slope, fit.slope_variance)}
-    deviance {fixed(fit.deviance(), 3)} df {fit.degrees_of_freedom}
+    {deviance_words(fit.deviance())} df {fit.degrees_of_freedom}
 
     """
   for lot in fit.lots {
@@ -78,9 +79,9 @@ fn outcome_words(outcome: Outcome, asked: Options) -> Text {
   match outcome {
     :set_aside(:all_germinated) => "all-germinated"
     :set_aside(:none_germinated) => "none-germinated"
-    :undetermined(deviance) => "deviance {fixed(deviance, 3)} undetermined"
+    :undetermined(deviance) => "{deviance_words(deviance)} undetermined"
     :fitted(fit) => {
-      var words = "deviance {fixed(fit.deviance, 3)} {intercept_words(fit)}"
+      var words = "{deviance_words(fit.deviance)} {intercept_words(fit)}"
       words.add(" half-life {time_and_interval(fit, asked.confidence)}")
       if asked.standard is some(standard) {
         words.add(" {standard_words(fit, standard, asked.confidence)}")
@@ -103,6 +104,8 @@ fn intercept_words(fit: Fit) -> Text {
 fn slope_words(slope: F64, variance: F64) -> Text {
   "slope {fixed(slope, 8)} se {fixed(variance.sqrt(), 8)}"
 }
+
+fn deviance_words(deviance: F64) -> Text { "deviance {fixed(deviance, 3)}" }
 
 fn standard_words(fit: Fit, standard: Standard, confidence: Confidence) -> Text {
   "standard {standard} time {time_and_interval(fieller.measured_from(fit, standard), confidence)}"
