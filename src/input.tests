@@ -1,4 +1,5 @@
 import tasks
+import ./helpers { data_line }
 import ./records { Record }
 
 const with_lots = Format { layout: :named_lots }
@@ -8,6 +9,12 @@ const with_lots_and_header = Format { layout: :named_lots, has_header: true }
 fn parse_as(format: Format, text: [u8]) -> List<Entry> {
   var parser = Parser.new(format)
   parser.feed(text)
+  parser.finish()
+}
+
+fn parse_in_pieces(format: Format, text: [u8], piece_size: Int) -> List<Entry> {
+  var parser = Parser.new(format)
+  for piece in text.chunks(piece_size) { parser.feed(piece) }
   parser.finish()
 }
 
@@ -155,9 +162,7 @@ test "headings may hold any bytes but CR and LF, however the input is cut up" (
   extra_bytes: u8,
 ) {
   text = concat(["\u{feff}t", bytes.filter(byte => byte is not '\r' | '\n'), "\r\n1,2,1"])
-  var parser = Parser.new(with_header)
-  for chunk in text.chunks(1 + Int(extra_bytes)) { parser.feed(chunk) }
-  expect parser.finish() == [entry_of("")]
+  expect parse_in_pieces(with_header, text, 1 + Int(extra_bytes)) == [entry_of("")]
 }
 
 test "headings further down are malformed" {
@@ -186,9 +191,7 @@ test "a line in the form of data is never taken for headings" {
 test "a byte-order mark at the start of any line is ignored, however the input is cut up" {
   lines = ["# lots", "", " \r", "lot,t,n,y", "A,1,2,1\r", " B,1,2,1", ""]
   text = lines.map(line => "\u{feff}{line}").join("\n")
-  var parser = Parser.new(with_lots_and_header)
-  for chunk in text.bytes.chunks(each(1..=4)) { parser.feed(chunk) }
-  expect parser.finish() == [entry_of("A"), entry_of("B")]
+  expect parse_in_pieces(with_lots_and_header, text, each(1..=4)) == [entry_of("A"), entry_of("B")]
 }
 
 test "a second byte-order mark, part of one or a later one is ordinary bytes" {
@@ -217,14 +220,9 @@ test "records read back as written, however the input is cut up" (
   has_cr: Bool,
   extra_bytes: u8,
 ) {
-  lines = written.map(record => {
-    "{record.time / 1000}.{(record.time % 1000).zero_pad(3)},{record.tested},{record.germinated}"
-  })
-
-  text = lines.join(if has_cr { "\r\n" } else { "\n" })
-  var parser = Parser.new(Format {})
-  for chunk in text.bytes.chunks(1 + Int(extra_bytes)) { parser.feed(chunk) }
-  expect parser.finish() == written.map(record => Entry { lot: "", record })
+  text = written.map(record => data_line(record)).join(if has_cr { "\r\n" } else { "\n" })
+  expect parse_in_pieces(Format {}, text, 1 + Int(extra_bytes))
+    == written.map(record => Entry { lot: "", record })
 }
 
 test "damaged input is read or refused, and never panics" (position: u8, byte: u8) {

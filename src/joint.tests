@@ -1,12 +1,7 @@
 import random
 import ./hard_lots { hard_lot }
-import ./records { Group }
+import ./helpers { lot_of }
 import ./single
-
-// Each row is a time in ticks, tested and germinated.
-fn lot_of(name: Str, rows: [(Int, Int, Int)]) -> Lot {
-  Lot { name, groups: rows.map(((time, tested, germinated)) => Group { time, tested, germinated }) }
-}
 
 // By itself, this has a slope of −0.12815515655446, with a standard error of 0.0120874102916015.
 fn ordinary(name: Str) -> Lot {

@@ -2,6 +2,7 @@
 import random
 import server/scenarios { CommandResult, run_command, start_command }
 import ./fieller { Confidence, Standard }
+import ./helpers { data_line }
 import ./input { Format, Layout }
 import ./options { Options }
 import ./records { Entry }
@@ -515,11 +516,8 @@ fn outcome_of(entries: [Entry], asked: Options) -> Text {
   var parser = input.Parser.new(asked.format)
   if asked.format.has_header { parser.feed("Years at 5 °C,Seeds sown,Germinated\n") }
   for entry in entries {
-    line = entry.record
     if asked.format.layout is :named_lots { parser.feed("{entry.lot},") }
-    parser.feed(
-      "{line.time / 1000}.{(line.time % 1000).zero_pad(3)},{line.tested},{line.germinated}\n"
-    )
+    parser.feed("{data_line(entry.record)}\n")
   }
 
   parsed = parser.finish()

@@ -1,11 +1,9 @@
 // The expected numbers come from following the spec in 60-digit arithmetic.
 import random
 import ./hard_lots { bisect, hard_lot, likelihood_derivative }
+import ./helpers { groups_of }
 
-// Each row is a time in ticks, tested and germinated.
-fn fit_rows(rows: [(Int, Int, Int)]) -> Fit {
-  fit(rows.map(((time, tested, germinated)) => Group { time, tested, germinated }))
-}
+fn fit_rows(rows: [(Int, Int, Int)]) -> Fit { fit(groups_of(rows)) }
 
 // R6's accuracy, where a and b are the true maximum and sa and sb its standard errors.
 fn expect_maximum(found: Fit, a: F64, sa: F64, b: F64, sb: F64) {

@@ -8,7 +8,7 @@ import ./collection { Lot }
 import ./normal
 import ./probit { Derivatives, NoFit, step_tolerance }
 import ./records { Group }
-import ./regression { Line, Moments }
+import ./regression { Line }
 import ./root
 
 // At this slope, a lot has |η| ≥ 10 at all of its times but one. All the seeds that the limits

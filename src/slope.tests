@@ -1,20 +1,14 @@
 import random
 import ./hard_lots { bisect, hard_lot, likelihood_derivative }
+import ./helpers { lot_of }
+import ./regression { Moments }
 import ./single
-
-// Each row is a time in ticks, tested and germinated.
-fn lot_of(rows: [(Int, Int, Int)]) -> Lot {
-  Lot {
-    name: "A",
-    groups: rows.map(((time, tested, germinated)) => Group { time, tested, germinated }),
-  }
-}
 
 test "lots that lie on parallel lines are fitted exactly" {
   lots = [
-    lot_of([(0, 100, 90), (10, 100, 50)]),
-    lot_of([(700, 10, 5), (710, 1000, 100)]),
-    lot_of([(20_000_000, 10, 9)]),
+    lot_of("A", [(0, 100, 90), (10, 100, 50)]),
+    lot_of("B", [(700, 10, 5), (710, 1000, 100)]),
+    lot_of("C", [(20_000_000, 10, 9)]),
   ]
   slope = most_likely(lots)
   expect slope.is_near(normal.probit(1, 9) / 10.0, 1e-14)
@@ -23,9 +17,9 @@ test "lots that lie on parallel lines are fitted exactly" {
 }
 
 test "a lot whose pull underflows leaves the slope to the others" {
-  steep = lot_of([(0, 1_000_000, 999_999), (1, 1_000_000, 1)])
+  steep = lot_of("A", [(0, 1_000_000, 999_999), (1, 1_000_000, 1)])
   gap = each(8, 9, 1000, 19_999_999)
-  sudden = lot_of([(0, 50, 50), (gap, 1000, 0), (20_000_000, 1, 0)])
+  sudden = lot_of("B", [(0, 50, 50), (gap, 1000, 0), (20_000_000, 1, 0)])
   expect most_likely([steep, sudden]).is_near(2.0 * normal.probit(1, 999_999), 1e-14)
 }
 
