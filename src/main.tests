@@ -1,12 +1,7 @@
-// These tests run the real main on a simulated machine.
-import random
+// The command's reports and failures, and the helpers that run it.
 import server/scenarios { CommandResult, run_command, start_command }
-import ./fieller { Confidence, Standard }
-import ./helpers { data_line }
-import ./input { Format, Layout }
-import ./options { Options }
-import ./records { Entry }
 
+// Runs the real main on a simulated machine.
 fn with_tool(scene: fn()) { scenarios.run(main, autostart: false, scene) }
 
 fn expect_report(arguments: Str, text: Str, lines: Str) {
@@ -20,6 +15,15 @@ fn expect_error(arguments: Str, text: Str, exit_code: Int, message: Str) {
     expect run_command(arguments, input: text)
       == CommandResult { exit_code, stderr: "error: {message}\n" }
   })
+}
+
+// The report on a good input, or the word for why it has no fit. This needs no simulated machine,
+// so it's quick enough for generated inputs.
+pub fn answer_to(text: Str, asked: options.Options) -> Text {
+  var parser = input.Parser.new(asked.format)
+  parser.feed(text)
+  entries = parser.finish()
+  report_on(entries, asked) catch no_fit { no_fit.name }
 }
 
 test "a falling line" with scenarios {
@@ -471,205 +475,4 @@ test "any other command line is a usage error" with scenarios {
 
 test "a usage error doesn't wait for input" with scenarios {
   with_tool(() => { expect start_command("--conf 80").wait_for_exit(1m) == 2 })
-}
-
-// Generated lots. There are few times, so that lines often share one, and they lie in tight
-// clusters that are far apart.
-table Sowing  | ticks: Int {
-  start       | 0
-  next_tick   | 1
-  early       | 1500
-  middle      | 10_000
-  late        | 25_250
-  nearly_last | 19_999_998
-  last        | 20_000_000
-}
-
-type Percent = Int where 0 <= it <= 100
-data Sample { sowing: Sowing, tested: records.Tested, percent: Percent }
-type Lot = List<Sample> where 2 <= it.size <= 12
-
-fn Sample.record(self) -> records.Record {
-  records.check(@sowing.ticks, @tested, @tested * @percent / 100)
-}
-
-fn records_of(lot: Lot) -> List<records.Record> { lot.map(sample => sample.record()) }
-
-// Generated collections. Two of the names differ only in case, and one starts with another.
-table Label | text: Str {
-  upper     | "A"
-  lower     | "a"
-  longer    | "A.1"
-  digits    | "10"
-}
-
-data Labeled { label: Label, sample: Sample }
-type Collection = List<Labeled> where 2 <= it.size <= 12
-
-fn entries_of(lines: Collection) -> List<Entry> {
-  lines.map(line => Entry { lot: line.label.text, record: line.sample.record() })
-}
-
-// The report for these data lines, or the word for why they have no fit. Without `--lots`, the
-// names are left out. With `--header`, a row of headings comes first.
-fn outcome_of(entries: [Entry], asked: Options) -> Text {
-  var parser = input.Parser.new(asked.format)
-  if asked.format.has_header { parser.feed("Years at 5 °C,Seeds sown,Germinated\n") }
-  for entry in entries {
-    if asked.format.layout is :named_lots { parser.feed("{entry.lot},") }
-    parser.feed("{data_line(entry.record)}\n")
-  }
-
-  parsed = parser.finish()
-  report_on(parsed, asked) catch no_fit { no_fit.name }
-}
-
-// The same, for lines that are all of lot A.
-fn outcome(lines: [records.Record], asked: Options) -> Text {
-  outcome_of(lines.map(record => Entry { lot: "A", record }), asked)
-}
-
-// A printed number as a count of its last digit, or none for any other word.
-fn last_digits(word: Str) -> Int? { word.replace(".", "").to_int() }
-
-test "P4 and P8: shuffling and splitting lines leaves the output unchanged" (
-  lines: Collection,
-  asked: Options,
-  seed: u32,
-) {
-  entries = entries_of(lines)
-  var rng = random.new(seed), pieces = List<Entry>()
-  for entry in entries {
-    line = entry.record
-    tested = rng.below(line.tested)
-    fewest = max(0, tested - (line.tested - line.germinated))
-    germinated = fewest + rng.below(min(tested, line.germinated) - fewest + 1)
-    if tested > 0 {
-      pieces.push(Entry { ..entry, record: records.check(line.time, tested, germinated) })
-    }
-
-    rest = records.check(line.time, line.tested - tested, line.germinated - germinated)
-    pieces.push(Entry { ..entry, record: rest })
-  }
-
-  rng.shuffle(edit pieces)
-  either = Options { ..asked, format: Format { ..asked.format, layout: each(Layout.all) } }
-  expect outcome_of(pieces, either) == outcome_of(entries, either)
-}
-
-// P5 allows one unit of the last digit, but the arithmetic is symmetric, so nothing differs.
-test "P5: swapping germinated with failed negates the line and keeps the rest" (
-  lines: Collection,
-  confidence: Confidence,
-) {
-  entries = entries_of(lines)
-  swapped = entries.map(entry => {
-    line = entry.record
-    Entry { ..entry, record: records.check(line.time, line.tested, line.tested - line.germinated) }
-  })
-
-  asked = Options { confidence, format: Format { layout: each(Layout.all) } }
-  original = outcome_of(entries, asked)
-  mirrored = outcome_of(swapped, asked)
-  before = original.words().list()
-  after = mirrored.words().list()
-  expect after.size == before.size
-  for i, word in before {
-    if i > 0 and before[i - 1] is "intercept" | "slope" {
-      expect last_digits(after[i]) == -(last_digits(word) else panic("it should be a number"))
-    } else {
-      expect after[i] == match word {
-        "falling" => "rising"
-        "rising" => "falling"
-        "all-germinated" => "none-germinated"
-        "none-germinated" => "all-germinated"
-        else => word
-      }
-    }
-  }
-}
-
-test "P6: a bounded interval holds the half-life" (lot: Lot, confidence: Confidence) {
-  printed = outcome(records_of(lot), Options { confidence })
-  if not printed.contains("bounded") { return }
-
-  words = printed.words().list()
-  ["half-life", half_life, "interval", "bounded", low, high] =
-    words.last_items(6) else panic("the report should end with the half-life and its bounds")
-  numbers = [low, half_life, high].filter_map(word => last_digits(word))
-  expect numbers.size == 3 and numbers.is_sorted()
-}
-
-// Each interval is bounded just when there's a trend, and then holds the time that comes before it.
-fn expect_supported_bounds(printed: Str) {
-  words = printed.words().list()
-  for at, word in words {
-    if word != "interval" { continue }
-
-    expect (words[at + 1] == "bounded") == (words[1] != "none")
-    if words[at + 1] == "bounded" {
-      numbers = [words[at + 2], words[at - 1], words[at + 3]].filter_map(each => last_digits(each))
-      expect numbers.size == 3 and numbers.is_sorted()
-    }
-  }
-}
-
-test "P6: all bounds need a trend, and hold their time" (
-  lines: Collection,
-  confidence: Confidence,
-  standard: Standard,
-) {
-  asked = Options { confidence, standard, format: Format { layout: each(Layout.all) } }
-  expect_supported_bounds(outcome_of(entries_of(lines), asked))
-}
-
-test "P7: a lot by itself prints the same numbers with --lots as without" (
-  lot: Lot,
-  confidence: Confidence,
-  standard: Standard,
-) {
-  alone = outcome(records_of(lot), Options { confidence, standard })
-  expected = match alone.lines() {
-    [trend, intercept, slope, deviance, half_life, interval, at_standard] => {
-      own = deviance.cut_text(" df ").0
-      "{trend}\n{slope}\n{deviance}\nlot A {own} {intercept} {half_life} {interval} {at_standard}\n"
-    }
-    else => alone
-  }
-
-  expect outcome(records_of(lot), Options {
-    confidence,
-    standard,
-    format: Format { layout: :named_lots },
-  }) == expected
-}
-
-test "P8: every lot has one line, in order of name" (lines: Collection, asked: Options) {
-  printed = outcome_of(entries_of(lines), Options {
-    ..asked,
-    format: Format { ..asked.format, layout: :named_lots },
-  })
-
-  if printed is "times" | "separated" { return }
-
-  expected =
-    [Label.digits, :upper, :longer, :lower].filter(label => lines.any(line => line.label == label))
-  listed = printed.lines()[3..]
-  expect listed.size == expected.size
-  for at, label in expected { expect listed[at].starts_with("lot {label.text} ") }
-}
-
-test "P9: an export gets the same report as its data lines alone" (
-  lines: Collection,
-  asked: Options,
-) {
-  entries = entries_of(lines)
-  expect outcome_of(entries, Options {
-    ..asked,
-    format: Format { ..asked.format, has_header: true },
-  })
-    == outcome_of(entries, Options {
-      ..asked,
-      format: Format { ..asked.format, has_header: false },
-    })
 }
