@@ -26,28 +26,39 @@ pub fn answer_to(text: Str, asked: options.Options) -> Text {
   report_on(entries, asked) catch no_fit { no_fit.name }
 }
 
-test "a falling line" with scenarios {
-  expected = """
+// SPEC.md's first example.
+const falling_lot = "0,100,90\n10,100,50\n20,100,10\n"
+
+// Its report, in which only the bounds depend on the confidence.
+fn falling_report(bounds: Str) -> Text {
+  """
     trend falling
     intercept 1.281552 se 0.148930
     slope -0.12815516 se 0.01208741
     deviance 0.000 df 1
     half-life 10.000
-    interval bounded 8.646 11.354
+    interval bounded {bounds}
     """
-  expect_report("", "0,100,90\n10,100,50\n20,100,10\n", expected)
+}
+
+// SPEC.md's second example.
+const flat_lot = "0,40,30\n10,40,30\n"
+const flat_report = """
+  trend none
+  intercept 0.674490 se 0.215451
+  slope 0.00000000 se 0.03046939
+  deviance 0.000 df 0
+  half-life none
+  interval outside -5.127 15.127
+  """
+
+test "a falling line" with scenarios {
+  expect_report("", falling_lot, falling_report("8.646 11.354"))
 }
 
 test "comments, split lines and 99 % confidence" with scenarios {
-  expected = """
-    trend falling
-    intercept 1.281552 se 0.148930
-    slope -0.12815516 se 0.01208741
-    deviance 0.000 df 1
-    half-life 10.000
-    interval bounded 8.197 11.803
-    """
-  expect_report("--conf 99", "# lot 7\n20,100,10\n\n0.0, 50, 45\n10,100,50\n00,50,45", expected)
+  text = "# lot 7\n20,100,10\n\n0.0, 50, 45\n10,100,50\n00,50,45"
+  expect_report("--conf 99", text, falling_report("8.197 11.803"))
 }
 
 test "a rising line, with CRLF" with scenarios {
@@ -63,15 +74,7 @@ test "a rising line, with CRLF" with scenarios {
 }
 
 test "a flat line away from 50 % excludes the times near the data" with scenarios {
-  expected = """
-    trend none
-    intercept 0.674490 se 0.215451
-    slope 0.00000000 se 0.03046939
-    deviance 0.000 df 0
-    half-life none
-    interval outside -5.127 15.127
-    """
-  expect_report("", "0,40,30\n10,40,30\n", expected)
+  expect_report("", flat_lot, flat_report)
 }
 
 test "data that bound nothing" with scenarios {
@@ -175,30 +178,14 @@ test "one survivor at the last possible time outweighs two million seeds" with s
 }
 
 test "a standard adds a seventh line" with scenarios {
-  expected = """
-    trend falling
-    intercept 1.281552 se 0.148930
-    slope -0.12815516 se 0.01208741
-    deviance 0.000 df 1
-    half-life 10.000
-    interval bounded 8.646 11.354
-    standard 85 time 1.913 interval bounded -0.430 3.683
-    """
-  expect_report("--standard 85", "0,100,90\n10,100,50\n20,100,10\n", expected)
+  seventh = "standard 85 time 1.913 interval bounded -0.430 3.683"
+  expect_report("--standard 85", falling_lot, "{falling_report("8.646 11.354")}\n{seventh}")
 }
 
 test "a flat line has no time at a standard, and can't exclude its own level" with scenarios {
   (standard, interval) = each((50, "outside -5.127 15.127"), (75, "all"), (80, "all"))
-  expected = """
-    trend none
-    intercept 0.674490 se 0.215451
-    slope 0.00000000 se 0.03046939
-    deviance 0.000 df 0
-    half-life none
-    interval outside -5.127 15.127
-    standard {standard} time none interval {interval}
-    """
-  expect_report("--standard {standard}", "0,40,30\n10,40,30\n", expected)
+  seventh = "standard {standard} time none interval {interval}"
+  expect_report("--standard {standard}", flat_lot, "{flat_report}\n{seventh}")
 }
 
 test "times and counts at their limits, with the highest standard" with scenarios {
@@ -319,15 +306,7 @@ test "--header skips a row of headings, wherever the comments are" with scenario
     ("--conf 90 --header", "# cold room\n\n2026 ageing test\n# first sample\n", "8.870 11.130"),
     ("--header", "# of years,Sown,Germinated\n", "8.646 11.354"),
   )
-  expected = """
-    trend falling
-    intercept 1.281552 se 0.148930
-    slope -0.12815516 se 0.01208741
-    deviance 0.000 df 1
-    half-life 10.000
-    interval bounded {bounds}
-    """
-  expect_report(arguments, "{top}0,100,90\n10,100,50\n20,100,10\n", expected)
+  expect_report(arguments, top + falling_lot, falling_report(bounds))
 }
 
 test "headings in the form of data count as a test" with scenarios {
