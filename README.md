@@ -1,132 +1,152 @@
 # Seed viability probit fitter
 
-Fits the decline in a seed lot's germination by probit maximum likelihood, and prints its half-life
-with Fieller bounds. It reads lines of `time,tested,germinated` from standard input.
+A seed bank tests samples of a seed lot after various times in storage. This program fits the
+decline in germination, and tells you when the lot falls to 50 % viability, or to your own standard
+for regenerating it. It gives bounds on those times, and says so when your data can't bound them.
+The fit is by probit maximum likelihood, and the bounds are Fieller's.
 
-    $ stet build
-    $ printf '0,100,90\n10,100,50\n20,100,10\n' | tmp/main --conf 95
+## What you give it
+The program reads one line for each germination test from standard input, in any order. A line is
+`time,tested,germinated`, so `10,100,50` says that 50 of 100 seeds germinated at time 10.
+
+Times may be in any one unit, such as years, and the answers are in that unit. A time is 0 to 20000,
+with up to three decimals. A test has 1 to 1,000,000 seeds, and there may be up to 10,000 tests.
+Blank lines are skipped, and so are comments, which start with `#` after any spaces or tabs.
+
+These options may come in any order.
+
+| Option | What it does |
+|-|-|
+| `--standard 85` | It adds the time at which viability falls to 85 %. A standard is 1 to 99. |
+| `--conf 90` | It sets the confidence of the bounds to 90, 95 or 99 %. The default is 95. |
+| `--lots` | It fits a collection, in which each line is `lot,time,tested,germinated`. |
+| `--header` | It skips the row of headings, which is the first line that isn't blank or a comment. |
+
+## Fitting one lot
+Build the program once with `stet build`, which writes it to tmp/main.
+
+    $ printf '0,100,90\n10,100,50\n20,100,10\n' | tmp/main --standard 85
     trend falling
     intercept 1.281552 se 0.148930
     slope -0.12815516 se 0.01208741
     deviance 0.000 df 1
     half-life 10.000
     interval bounded 8.646 11.354
+    standard 85 time 1.913 interval bounded -0.430 3.683
 
-`--conf` is 90, 95 (the default) or 99. When the data can't bound the half-life, the interval is
-`outside L U` or `all`. SPEC.md has the format, the model and the errors, and NOTES.md has what
-was decided where the spec is silent.
+This lot falls to 50 % at time 10, and with 95 % confidence between 8.646 and 11.354. It falls to
+85 % at time 1.913. For tests that are in a file, run `tmp/main --standard 85 < tests.csv`.
 
-`--standard S` adds the time at which viability falls to S %, with its interval. `--lots` reads
-lines of `lot,time,tested,germinated`, and fits all the lots with one shared slope, so that a lot
-with few tests still gets its times. Options come in any order.
+## Fitting a collection
+With `--lots`, all the lots are taken to decline at one shared rate, each from its own starting
+level, so that a lot with few tests still gets its times. A lot's name is 1 to 32 ASCII letters,
+digits, `-`, `_`, `.` or `/`, and case matters.
 
-    $ printf 'A,0,100,90\nA,10,100,50\nA,20,100,10\nB,0,50,50\nB,200,50,0\nC,5,20,20\n' |
-        tmp/main --lots --standard 85
+    $ printf '%s\n' A,0,100,90 A,10,100,50 A,20,100,10 B,0,100,95 B,10,100,70 B,20,100,22 \
+        C,0,50,50 C,200,50,0 D,5,20,20 | tmp/main --lots --standard 85
     trend falling
-    slope -0.12815516 se 0.01208741
-    deviance 0.000 df 2
-    lot A deviance 0.000 intercept 1.281552 se 0.148930 half-life 10.000 interval bounded 8.646 11.354 standard 85 time 1.913 interval bounded -0.430 3.683
-    lot B deviance 0.000 undetermined
-    lot C all-germinated
+    slope -0.12546353 se 0.00865834
+    deviance 0.335 df 4
+    lot A deviance 0.050 intercept 1.254635 se 0.122318 half-life 10.000 interval bounded 8.638 11.362 standard 85 time 1.739 interval bounded -0.190 3.360
+    lot B deviance 0.285 intercept 1.740617 se 0.139096 half-life 13.873 interval bounded 12.499 15.301 standard 85 time 5.613 interval bounded 3.809 7.162
+    lot C deviance 0.000 undetermined
+    lot D all-germinated
 
-A lot's name is 1 to 32 ASCII letters, digits, `-`, `_`, `.` or `/`, and case matters. With or without
-`--lots`, a line that starts with `#`, after any spaces or tabs, is a comment. So a lot called `#12`
-isn't listed, and a row that starts with a spreadsheet's `#VALUE!` is dropped, both with no warning:
-they can't be told from tests that you commented out. Rename the lot, or mend the cell.
+The first three lines are about the whole collection, and then each lot has a line. Lot C is
+`undetermined`, because its whole decline falls between two distant tests, which say almost nothing
+of where its line lies. A lot that's `all-germinated` or `none-germinated` is left out of the fit.
 
-A lot's own deviance shows how far its tests lie from its fitted line, but not which lot is at fault.
-A lot with a long span of times can set the shared rate, so a large deviance is a reason to check
-every lot's lines. Type `2020` for `20` in one lot, and that lot can fit well while a good one gets
-the large deviance.
+## Reading the report
+- The **trend** is `falling` or `rising` if the data show a change at your confidence, and otherwise
+  it's `none`.
+- The **intercept** and **slope** give the fitted line on the probit scale, where 0 is 50 %. Each is
+  followed by its standard error, `se`.
+- The **half-life** is the time at which fitted viability is 50 %, and a **standard's time** is when
+  it's at that standard. Either is `none` if the line is flat, and may lie beyond your tests. On a
+  falling line, a negative time means that fitted viability was already below that level at time 0.
+- The **deviance** measures how far your tests lie from the fitted line, and **df** is its degrees
+  of freedom. In a good fit, the deviance is about the size of df, or less. If it's several times
+  df, the line describes your tests badly. With `df 0`, there are too few times to check the line.
+- An **interval** holds the times that your data can't rule out, at your confidence.
+  - `bounded L U` means that the time is between L and U. You get it whenever there's a trend.
+  - `outside L U` means that the time is at most L or at least U. The data rule out only the times
+    in between, so don't read L and U as limits on the lot's life.
+  - `all` means that the data rule out no time at all.
 
-A lot is `undetermined` when its tests say almost nothing of where its line lies, as when the whole
-decline falls between two of them.
+If the program can't report, it prints one line of error instead. A bad line is named by its number
+in your file, as in `error: count line 4`. The error `times` means that no lot was tested at two
+different times. The error `separated` means that no line fits best, as when every seed germinates
+up to some time and none does after it. An unknown option is a `usage` error, and that includes
+`--help` and `--conf=95`. SPEC.md has the whole format, the model and all the errors, and NOTES.md
+has what was decided where the spec is silent.
 
-`--header` takes a spreadsheet's export with its row of headings, with or without `--lots`. It skips
-the first line that isn't blank or a comment, whatever its wording, and an error's line number is
-still the one in your file. If that line has the form of a data line, such as `0,100,90`, it's read
-as data. So you must delete headings in that form yourself: with `--lots`, `Lot,2026,100,28` counts as
-a test of a lot named `Lot`. In a file without headings, a first test that breaks the format is
-skipped with no warning, so give `--header` only for a file that has headings.
+## Warnings
+These mistakes in the input change the answer, and the program doesn't tell you of them.
+- **A row that starts with `#` is dropped,** since it can't be told from a test that you commented
+  out. That includes a lot called `#12` and a spreadsheet's `#VALUE!`. Rename the lot, or mend the
+  cell.
+- **Give `--header` only for a file that has headings.** Otherwise, a first test that breaks the
+  format is taken for the headings, and skipped.
+- **Headings in the form of a data line count as a test,** even with `--header`, so delete them
+  yourself. With `--lots`, `Lot,2026,100,28` is a test of a lot named `Lot`.
+- **A file that's cut short in its last number is read as whole.** If `20,100,10` is cut to
+  `20,100,1`, one seed germinated.
+- **An export that's given twice counts twice.** The bounds get narrower, and a trend can appear
+  that your tests don't support.
+- **Before you join files, see that each ends in a line end.** Otherwise, a comment on its last line
+  swallows the next file's first line.
 
-One byte-order mark at the very start of any line is ignored, so exports can be joined and sorted.
-A second mark, part of one, or one later in the line is ordinary bytes, which break a test's format.
-Lines end in LF or CRLF. A line with a carriage return anywhere else is refused by its number, even
-if it's a comment or headings. Before you join files, see that each ends in a line end, or a comment
-on its last line will swallow the next file's first line.
+A report can look surer than it is.
+- **You get the most likely line however poorly it fits,** and the bounds aren't widened for a poor
+  fit. So always look at the deviance.
+- **A lot's deviance doesn't show which lot is at fault.** A lot with a long span of times can set
+  the shared rate. Type `2020` for `20` in one lot, and that lot can fit well while a good one gets
+  the large deviance. So a large deviance is a reason to check every lot's lines.
+- **A huge bound has few true digits.** When a trend is only just significant, a bound may be
+  printed as 51924498920.415 where the true one is 51926186732.956.
 
-The maximum is found by Newton's method, however poor the fit, so look at the deviance. The error
-`nonconvergence` is only a last resort, and any input that gets it shows a bug.
+Bytes that you can't see can get a line refused.
+- **Lines must end in LF or CRLF.** A line with a carriage return anywhere else is refused, even if
+  it's a comment or the headings.
+- **Only one byte-order mark at the very start of a line is ignored.** That lets you join and sort
+  exports. A second mark, part of one, or one later in the line breaks a test's format.
+
+Two failures show a bug in the program, and no input is known to cause either.
+- **The error `nonconvergence`** means that the search for the most likely line gave up.
+- **A panic, with exit code 101 and no report,** stops any number that isn't finite from being
+  printed. That is checked on every run.
 
 ## What's proved
-The proofs cover what the program reads and decides. Its floating-point numbers are only tested, and
-so is printing the report: that each lot gets one line, with the right words and numbers.
-
-**Reading** (src/input.stet, src/line_content.stet, src/field.stet and src/name.stet, against the spec's
-grammar as src/grammar.stet states it)
-- An input is accepted exactly when the spec allows it, and each data line gets the values that it
-  spells, however the input arrives in pieces. That covers line ends, skipped lines, lots' names,
-  the row of headings, the limits (P3) and the 10,000 data lines.
-- Otherwise the error has the number of the first bad line, and the spec's word for it (P10).
-- With `--header`, an input with a row of headings gives the same data lines as it does without the
-  option and that row, or the same error one line further down (P9).
-- Adding `--header` changes nothing in how an input is read, unless the input is `malformed` without
-  it.
-- Putting a byte-order mark at the start of a line that has none gives the same data lines, or the
-  same error on the same line (P11).
-- An input with a carriage return that isn't just before a line feed is always refused (P12).
-
-**Merging, and whether there's a fit** (src/records.stet, src/single.stet)
-- Merging keeps each time's totals of tested and germinated, and gives exactly the input's times, in
-  strictly increasing order (P2). The fit is always given its times in that order.
-- The test for a finite fit says yes exactly when some germinated seed is earlier than a failed one,
-  and some failed seed is earlier than a germinated one (P1).
-- Shuffling or splitting the data lines, within the limit of 10,000, leaves the merged totals
-  unchanged, and the fit depends on nothing else (P4).
-
-**Collections** (src/collection.stet, src/joint.stet)
-- The fit lists every lot of the input once, in byte order of name. Each lot's totals are the merge
-  of its own lines, and of no others. Shuffling or splitting the lines leaves those totals unchanged,
-  and the fit depends on nothing else (P8). That each lot's numbers then come from its own totals
-  is only tested.
-- A lot is `all-germinated` or `none-germinated` exactly when its seeds call for that, and the
-  degrees of freedom are R18's.
-- The error is `times` or `separated` exactly when R15 says so of the data lines (P7).
-- A lot by itself gets exactly the fit, or the error, that it gets without `--lots` (P7).
-
-**The command** (src/main.stet, src/options.stet)
-- A command line is accepted exactly when the spec allows it, and each option gets the value that
-  follows it, or its default.
-- The error is `empty`, `times` or `separated` exactly when the lines that were read call for it.
-  Those errors, a bad line and `usage` have the spec's exit codes, and `usage` reads no input.
-- Data that have a finite fit end in a report, in `nonconvergence` or in a failed write. The error is
-  `nonconvergence` exactly when the search gives up. That it never does is only tested.
-- A run either writes one report and exits with 0, or reports one error and doesn't exit with 0.
-  After an error, standard output is empty, unless it was that write that failed.
-- The code that makes the report is given the fit of your lines, and your options. That it then
-  gives a time for your `--standard` is only tested.
-- Each interval that's worked out, for any lot or standard, is bounded exactly when the trend isn't
-  `none`. That the trend itself is right (R11) is only tested.
-- The program doesn't panic, unless its input has more than 2^63 lines or the check below fails.
-  Running out of memory isn't covered, and nor is how long a run takes.
-
-The compiler also checks that the program reaches only its arguments and the standard streams, and
-that adding a byte to a line allocates no memory.
-
-## What's checked on every run
-That each number of the report is finite. If one isn't, that's a bug: the program panics, with exit
-code 101, and prints no report. No input is known to cause that, but it isn't proved that none does.
+`stet prove` shows that these hold for every input.
+- Your options and lines are accepted exactly when the spec allows them, with the values that you
+  wrote. Otherwise you get `usage`, or the first bad line's number and the spec's word for its
+  fault.
+- With `--header`, an export gives the same data as it does once its headings are deleted, and a
+  file that has no `malformed` line is read as it is without the option.
+- Putting a byte-order mark at the start of a line that has none changes nothing. A carriage return
+  that isn't just before a line feed is always refused.
+- Each seed counts once in its own lot's totals, and the fit lists every lot once. Shuffling or
+  splitting your lines, within the limit of 10,000, doesn't change the fit.
+- You get `empty`, `times` or `separated` exactly when your lines call for it. In the fit, df is the
+  spec's, and a lot is `all-germinated` or `none-germinated` exactly when its seeds call for that.
+- A lot by itself gets the same fit, or the same error, with `--lots` as without.
+- Each interval that's worked out is bounded exactly when the trend isn't `none`.
+- A run writes one report and exits with 0, or gives one error and another exit code. After an
+  error, standard output is empty, unless writing to it is what failed.
+- The program reaches only its arguments and the standard streams. It doesn't panic, unless a number
+  of the report isn't finite or the input has more than 2^63 lines. Running out of memory isn't
+  covered.
 
 ## What's only tested
-- The value of every floating-point number: the normal distribution, the fit, the interval and
-  rounding. So is the report's layout. test/reference.py compares the built program's whole report
-  with that of the true maximum in 60-digit arithmetic, on 600 ordinary and extreme lots and 300
-  collections, half of them with a standard. It needs only Python's standard library. Other tests
-  pin the tolerances of R5 to R12, and where a lot becomes `undetermined`.
-- That every lot or collection with a finite fit gets it, to R6's accuracy. Generated ones with stray
-  seeds, very unequal samples and tight clusters of times are checked by bisection.
-- Swapping germinated with failed mirrors the fit (P5), and bounds hold their time (P6), on
-  generated lots and collections.
-- That an error's message reaches standard error unchanged, through the library's escaping.
-- That the parser as a whole needs no more memory for long lines, or for many skipped ones.
-- The largest inputs, very long lines and streams that fail, in test/limits.sh.
+None of these is proved. `stet test --scripts` tries them on examples and on generated data.
+- Every floating-point number has the right value, the trend is right, and the right lots are
+  `undetermined`. test/reference.py compares whole reports on 600 lots and 300 collections with the
+  true maximum, in 60-digit arithmetic.
+- The search finds the most likely line whenever there is one, even on data that are made to be
+  hard.
+- Each lot's numbers come from its own totals, bounds hold their time, and swapping germinated with
+  failed mirrors the fit.
+- The report is printed with the right words, layout and rounding, with a line for each lot and a
+  time for your standard. An error's message reaches standard error unchanged.
+- Long lines and skipped lines take no more memory, the largest inputs take a few seconds at most,
+  and a stream that fails gets its error.
