@@ -23,7 +23,5 @@
 ## Other rules that a user would notice
 - A comment may hold any bytes that R22 allows, ASCII or not.
 - Quotes mean nothing, so a line break inside a quoted heading ends the row.
-- A number with any count of digits is `range` or `count` if it's too large, and not `malformed`.
-- `--help`, `--conf=95` and `--standard=85` are `usage` errors.
 - If standard input can't be read, or standard output can't be written, the error is `input` or
   `output`, followed by the reason, and the exit code is 1.
