@@ -9,11 +9,14 @@ fn ordinary(name: Str) -> Lot {
 }
 
 test "too few times are reported before separation, and a lot that's set aside has times too" {
-  single = lot_of("A", [(5, 10, 3)])
-  expect fit([single, lot_of("B", [(7, 10, each(0, 4, 10))])]) fails :times
+  tested_once = lot_of("A", [(5, 10, 3)])
+  expect fit([tested_once, lot_of("B", [(7, 10, each(0, 4, 10))])]) fails :times
 
   germinated = each(0, 10)
-  expect fit([single, lot_of("B", [(7, 10, germinated), (8, 10, germinated)])]) fails :separated
+  expect fit([
+    tested_once,
+    lot_of("B", [(7, 10, germinated), (8, 10, germinated)]),
+  ]) fails :separated
 }
 
 test "twin lots keep their line, and halve the slope's variance" {
