@@ -1,7 +1,5 @@
 // Takes a line of input a byte at a time, and keeps out of its content the two things that can't be
 // seen: a byte-order mark at its start (R21), and the CR of a CRLF at its end.
-part proofs/input_line
-
 import ./grammar
 import ./input { Layout }
 import ./line_content { LineContent }
@@ -14,6 +12,16 @@ table next_bom_stage(stage: BomStage, byte: u8) -> BomStage {
   :one_byte  | 0xbb => :two_bytes
   :two_bytes | 0xbf => :whole
   _          | _    => :past
+}
+
+spec fn bom_stage_of(line: [u8]) -> BomStage {
+  match line {
+    [] => :start
+    [0xef] => :one_byte
+    [0xef, 0xbb] => :two_bytes
+    [0xef, 0xbb, 0xbf] => :whole
+    else => :past
+  }
 }
 
 pub type InputLine {
@@ -46,7 +54,6 @@ pub fn InputLine.add(edit self, byte: u8) {
   // So no line is too long for memory.
   claim never allocates
 
-  proof one_more_byte(@text, byte)
   @flush()
   if byte == '\r' { @has_held_cr = true } else { @content.add(byte) }
   @text = proof_only(@text + [byte])

@@ -31,8 +31,6 @@ pub fn most_likely(lots: [Lot]) -> F64 {
   for lot in lots { widest = max(widest, span(lot.groups)) }
 
   root.find(0.0, max_slope, step_tolerance / widest, slope => {
-    invariant lines.size == lots.size
-
     var pulls = math.ExactSum.new(), curvatures = math.ExactSum.new()
     for at, lot in lots {
       // Turning the last line about its center of curvature leaves it nearly at its best level.

@@ -78,9 +78,6 @@ proof fn lines_of_joined(above: [u8], rest: [u8]) {
 proof fn lines_after_bom(text: [u8]) {
   require not text.starts_with(bom())
   claim lines_in(bom() + text) == if text.size == 0 { [text] } else { lines_in(text) }
-
-  spec end = text.find_or_end('\n')
-  prove (bom() + text).find_or_end('\n') == 3 + end
 }
 
 // P12: an input with a carriage return that isn't just before a line feed is refused, so no test

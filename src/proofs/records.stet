@@ -115,8 +115,8 @@ proof fn totals_decide_groups(first: [Group], second: [Group], records: [Record]
     same_group_in_both(first, second, i)
   }
 
-  // The other direction is the same argument.
   prove every i in 0..second.size { first.has(second[i]) } by {
+    // The other direction is the same argument.
     same_group_in_both(second, first, i)
   }
 
